@@ -1,0 +1,14 @@
+# Notes
+
+## Open questions
+- **May the stretches of one input list nest,** as a quotation within a quotation does? SPEC.md doesn't say. Containing and not containing can't split such a list in two without a result that nests. So `Regions.of` refuses it and names the pair, and `Regions.tightest` drops the outer stretch for a caller who asks for that. Stretches may overlap.
+- **Is a stretch's end part of it?** Here it isn't, as in a slice. So `0..5` is followed by `5..9`.
+- **What if two matches cover the same positions?** Each contains the other, so only one is kept.
+
+## What must always hold
+1. Every result is sorted, and none of its regions contains another.
+2. Containing and not containing split a list exactly in two, and so do inside and not inside.
+3. The evidence for each match lies where the operation says it must.
+4. The evidence is my own stretches, with the positions and payloads that I gave them.
+5. No match is missed: one is left out only if it contains a match that's in the result.
+6. Only the tightest matches are given: no smaller match lies within one.
