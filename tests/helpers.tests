@@ -1,0 +1,21 @@
+import ../regions { Regions, Span, Stretch }
+
+// Stretches whose payloads are the name and a number, such as a0 and a1.
+pub fn named(name: Str, spans: [(Int, Int)]) -> List<Stretch<Text>> {
+  List.filled_by(spans.size, at => Stretch {
+    start: spans[at].0,
+    end: spans[at].1,
+    payload: "{name}{at}",
+  })
+}
+
+pub fn list(name: Str, spans: [(Int, Int)]) -> Regions<Text> {
+  Regions.of(named(name, spans)) catch e { panic("a test's list is wrong: {e}") }
+}
+
+pub fn spans_of(regions: Regions<Text>) -> List<Span> { regions.items.map(region => region.span()) }
+
+// The regions' positions, as in "0..2 5..9".
+pub fn positions(regions: Regions<Text>) -> Text {
+  spans_of(regions).map(span => "{span}").join(" ")
+}
