@@ -81,6 +81,48 @@ pub fn Regions.of(take stretches: List<Stretch<T>>) -> Regions<T> fails Problem 
   Regions { items }
 }
 
+// Makes a list as `of` does, but drops each stretch that contains another. Of several that lie in
+// the same place, it keeps the first.
+pub fn Regions.tightest(take stretches: List<Stretch<T>>) -> Regions<T> fails Problem {
+  spec given = old stretches
+
+  claim fails == has_backward(given)
+  claim if succeeds { all_given(result.items, given) }
+  claim if succeeds {
+    every stretch in given { has_within(result.items, stretch.start, stretch.end) }
+  }
+
+  refuse_backward(stretches)
+  stretches.sort_by_int(stretch => stretch.start)
+  spec sorted = stretches
+  var items = List<Region<T>>()
+  for at, stretch in take stretches {
+    invariant is_rising(items) and all_given(items, sorted)
+    invariant every region in items {
+      every i in at..sorted.size { region.start <= sorted[i].start }
+    }
+
+    invariant every i in 0..at { has_within(items, sorted[i].start, sorted[i].end) }
+
+    if items.last() is some(last) and last.start == stretch.start and last.end <= stretch.end {
+      continue
+    }
+
+    var kept = items.size
+    while kept > 0 and items[kept - 1].end >= stretch.end {
+      invariant 0 <= kept <= items.size
+      invariant every i in kept..items.size { items[i].end >= stretch.end }
+
+      kept -= 1
+    }
+
+    items.truncate(kept)
+    items.push(mark(stretch))
+  }
+
+  Regions { items }
+}
+
 fn refuse_backward<T: Owned>(stretches: [Stretch<T>]) fails Problem {
   for stretch in stretches {
     if stretch.end < stretch.start { fail Problem.backward(stretch.span()) }
@@ -106,6 +148,11 @@ pub spec fn is_rising<T: Owned>(regions: [Region<T>]) -> Bool {
       regions[i].start < regions[j].start and regions[i].end < regions[j].end
     }
   }
+}
+
+// Whether some region lies wholly between start and end.
+pub spec fn has_within<T: Owned>(regions: [Region<T>], start: Int, end: Int) -> Bool {
+  any region in regions { start <= region.start and region.end <= end }
 }
 
 pub spec fn lies_rightly<T: Owned>(evidence: Evidence<T>, start: Int, end: Int) -> Bool {

@@ -1,5 +1,6 @@
 import ../regions { Regions, Span, Stretch }
-import ./helpers { list, named, positions }
+import ./helpers { list, named, positions, spans_of }
+import ./model
 
 test "stretches are sorted, and keep their payloads" {
   regions = list("a", [(5, 9), (-3, 6)])
@@ -36,4 +37,35 @@ unique type Manuscript { shelf: Int }
 test "a payload needn't be copyable" {
   regions = Regions.of([Stretch { start: 0, end: 1, payload: Manuscript { shelf: 7 } }])
   expect regions.items[0].evidence is :marked(only) and only.payload.shelf == 7
+}
+
+test "tightest drops the outer stretches, and keeps the first of two in one place" {
+  regions = Regions.tightest(named("a", [(0, 20), (8, 9), (1, 12), (2, 4), (2, 4), (2, 3), (8, 9)]))
+  expect positions(regions) == "2..3 8..9"
+  expect regions.items[1].evidence is :marked(kept) and kept.payload == "a1"
+}
+
+test "tightest refuses a stretch that ends before it starts" {
+  expect Regions.tightest(named("a", [(0, 9), (7, 6)])) fails :backward(Span { start: 7, end: 6 })
+}
+
+// Few positions, so that stretches often touch, tie and nest.
+type Start = Int where 0 <= it <= 20
+type Length = Int where 0 <= it <= 5
+
+test "lists are made as the model makes them" (drawn: List<(Start, Length)>) {
+  stretches = named("a", drawn.map(((start, length)) => (Int(start), start + length)))
+  wanted = model.tightest(stretches.map(stretch => stretch.span()))
+  regions = Regions.tightest(stretches)
+  expect spans_of(regions) == wanted
+  for region in regions.items {
+    first = stretches.first_where(stretch => stretch.span() == region.span())
+    expect region.evidence is :marked(kept) and first == kept
+  }
+
+  if wanted.size == stretches.size {
+    expect spans_of(Regions.of(stretches)) == wanted
+  } else {
+    expect Regions.of(stretches) fails :nested(_, _)
+  }
 }

@@ -1,0 +1,17 @@
+// A slow model, written from SPEC.md's words. It tries every pair, and calls nothing of the
+// package's.
+import ../regions { Span }
+
+pub fn contains(outer: Span, inner: Span) -> Bool {
+  outer.start <= inner.start and inner.end <= outer.end
+}
+
+// Drops repeats, and any match that wholly contains a smaller one, and sorts the rest.
+pub fn tightest(matches: [Span]) -> List<Span> {
+  var kept = List<Span>()
+  for span in matches {
+    if not matches.any(other => other != span and contains(span, other)) { kept.push_unique(span) }
+  }
+
+  kept.sorted_by(span => span.start)
+}
