@@ -5,11 +5,13 @@
 
 pub module
 
+part filters
+
 // The positions from start up to, but not including, end, with a payload of the caller's own.
 pub data Stretch<T: Owned> { start: Int, end: Int, payload: T }
 
-// Says why a region matched.
-pub type Evidence<T: Owned> = marked(Stretch<T>)
+// Says why a region matched. The regions in it are those of the operation's two inputs.
+pub type Evidence<T: Owned> = marked(Stretch<T>) | containing(outer: Region<T>, inner: Region<T>)
 
 // One match. Its evidence is shared, so copying a region copies no payloads.
 pub type Region<T: Owned> {
@@ -150,14 +152,33 @@ pub spec fn is_rising<T: Owned>(regions: [Region<T>]) -> Bool {
   }
 }
 
+pub spec fn is_at<T: Owned>(region: Region<T>, start: Int, end: Int) -> Bool {
+  region.start == start and region.end == end
+}
+
+pub spec fn encloses<T: Owned>(outer: Region<T>, inner: Region<T>) -> Bool {
+  outer.start <= inner.start and inner.end <= outer.end
+}
+
+// Whether the list has this very region, evidence and all.
+pub spec fn lists<T: Owned>(regions: [Region<T>], wanted: Region<T>) -> Bool {
+  any region in regions { identical(region, wanted) }
+}
+
+pub spec fn has_at<T: Owned>(regions: [Region<T>], start: Int, end: Int) -> Bool {
+  any region in regions { is_at(region, start, end) }
+}
+
 // Whether some region lies wholly between start and end.
 pub spec fn has_within<T: Owned>(regions: [Region<T>], start: Int, end: Int) -> Bool {
   any region in regions { start <= region.start and region.end <= end }
 }
 
 pub spec fn lies_rightly<T: Owned>(evidence: Evidence<T>, start: Int, end: Int) -> Bool {
-  :marked(stretch) = evidence
-  stretch.start == start and stretch.end == end
+  match evidence {
+    :marked(stretch) => stretch.start == start and stretch.end == end
+    :containing(outer, inner) => is_at(outer, start, end) and encloses(outer, inner)
+  }
 }
 
 pub spec fn marks<T: Owned>(region: Region<T>, stretch: Stretch<T>) -> Bool {

@@ -1,4 +1,4 @@
-import ../regions { Regions, Span, Stretch }
+import ../regions { Region, Regions, Span, Stretch }
 
 // Stretches whose payloads are the name and a number, such as a0 and a1.
 pub fn named(name: Str, spans: [(Int, Int)]) -> List<Stretch<Text>> {
@@ -18,4 +18,14 @@ pub fn spans_of(regions: Regions<Text>) -> List<Span> { regions.items.map(region
 // The regions' positions, as in "0..2 5..9".
 pub fn positions(regions: Regions<Text>) -> Text {
   spans_of(regions).map(span => "{span}").join(" ")
+}
+
+// Each region's evidence, as in "containing(a0, b1) a2".
+pub fn reasons(regions: Regions<Text>) -> Text { regions.items.map(reason).join(" ") }
+
+fn reason(region: Region<Text>) -> Text {
+  match region.evidence {
+    :marked(stretch) => stretch.payload
+    :containing(outer, inner) => "containing({reason(outer)}, {reason(inner)})"
+  }
 }

@@ -15,3 +15,11 @@ pub fn tightest(matches: [Span]) -> List<Span> {
 
   kept.sorted_by(span => span.start)
 }
+
+pub fn containing(outers: [Span], inners: [Span]) -> List<Span> {
+  outers.filter(outer => inners.any(inner => contains(outer, inner)))
+}
+
+pub fn not_containing(outers: [Span], inners: [Span]) -> List<Span> {
+  outers.filter(outer => inners.all(inner => not contains(outer, inner)))
+}

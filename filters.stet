@@ -1,0 +1,114 @@
+// The operations that keep some of a list's regions, by how they lie against those of another list.
+
+part of regions
+
+// The regions that wholly contain one of the inners. The evidence is the first that each contains.
+pub fn Regions.containing(self, inners: Regions<T>) -> Regions<T> {
+  claim every region in result.items {
+    region.evidence is :containing(outer, inner)
+      and lists(@items, outer)
+      and lists(inners.items, inner)
+  }
+
+  claim every outer in @items {
+    has_at(result.items, outer.start, outer.end) == has_within(inners.items, outer.start, outer.end)
+  }
+
+  found = first_within_each(@items, inners.items)
+  var items = List<Region<T>>()
+  for at, outer in @items {
+    invariant is_rising(items)
+    invariant every region in items {
+      every i in at..@items.size {
+        region.start < @items[i].start and region.end < @items[i].end
+      }
+    }
+
+    invariant every region in items {
+      region.evidence is :containing(o, inner) and lists(@items, o) and lists(inners.items, inner)
+    }
+
+    invariant every i in 0..at {
+      has_at(items, @items[i].start, @items[i].end) == (found[i] is not none)
+    }
+
+    if found[at] is some(index) {
+      items.push(Region { ..outer, evidence: Frozen.of(:containing(outer, inners.items[index])) })
+    }
+  }
+
+  Regions { items }
+}
+
+// The regions that `containing` leaves out, each with the evidence that it had.
+pub fn Regions.not_containing(self, inners: Regions<T>) -> Regions<T> {
+  claim every region in result.items { lists(@items, region) }
+  claim every outer in @items {
+    has_at(result.items, outer.start, outer.end) != has_within(inners.items, outer.start, outer.end)
+  }
+
+  @unmatched(first_within_each(@items, inners.items))
+}
+
+// Keeps the regions for which nothing was found.
+fn Regions.unmatched(self, found: [Size?]) -> Regions<T> {
+  require found.size == @items.size
+
+  claim every region in result.items { lists(@items, region) }
+  claim every i, region in @items {
+    has_at(result.items, region.start, region.end) == (found[i] is none)
+  }
+
+  var items = List<Region<T>>()
+  for at, region in @items {
+    invariant is_rising(items)
+    invariant every kept in items {
+      every i in at..@items.size { kept.start < @items[i].start and kept.end < @items[i].end }
+    }
+
+    invariant every kept in items { lists(@items, kept) }
+    invariant every i in 0..at {
+      has_at(items, @items[i].start, @items[i].end) == (found[i] is none)
+    }
+
+    if found[at] is none { items.push(region) }
+  }
+
+  Regions { items }
+}
+
+// For each outer, finds the index of the first inner that it contains.
+fn first_within_each<T: Owned>(outers: [Region<T>], inners: [Region<T>]) -> List<Size?> {
+  proved require is_rising(outers) and is_rising(inners)
+
+  claim result.size == outers.size
+  claim every i, outer in outers {
+    if result[i] is some(index) {
+      index < inners.size and encloses(outer, inners[index])
+    } else {
+      not has_within(inners, outer.start, outer.end)
+    }
+  }
+
+  var found = List<Size?>(), next = 0
+  for at, outer in outers {
+    invariant found.size == at and 0 <= next <= inners.size
+    invariant every j in 0..next {
+      every i in at..outers.size { inners[j].start < outers[i].start }
+    }
+
+    invariant every i in 0..at {
+      if found[i] is some(index) {
+        index < inners.size and encloses(outers[i], inners[index])
+      } else {
+        not has_within(inners, outers[i].start, outers[i].end)
+      }
+    }
+
+    // Of the inners that start late enough, the first also ends soonest, so only it needs a test.
+    while next < inners.size and inners[next].start < outer.start { next += 1 }
+    found.push(if next < inners.size and inners[next].end <= outer.end { next } else { none })
+  }
+
+  found
+}

@@ -1,0 +1,14 @@
+import ./helpers { list, positions, reasons }
+
+test "a region contains what shares its edges, but not what crosses them" {
+  outers = list("a", [(0, 10), (10, 20), (20, 30), (30, 40)])
+  inners = list("b", [(0, 10), (18, 22), (30, 31), (39, 40)])
+  expect positions(outers.containing(inners)) == "0..10 30..40"
+  expect reasons(outers.containing(inners)) == "containing(a0, b0) containing(a3, b2)"
+  expect reasons(outers.not_containing(inners)) == "a1 a2"
+}
+
+test "one inner can be the evidence for several outers" {
+  found = list("a", [(0, 10), (2, 12)]).containing(list("b", [(4, 5)]))
+  expect reasons(found) == "containing(a0, b0) containing(a1, b0)"
+}

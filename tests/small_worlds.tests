@@ -1,0 +1,37 @@
+// Compares each operation with the model, on every pair of lists that fit in a few positions.
+import ../regions { Regions }
+import ./helpers { list, spans_of }
+import ./model
+
+const last_position = 4
+
+// Every list whose stretches lie in 0..last_position, empty stretches included.
+fn all_lists(name: Str) -> List<Regions<Text>> {
+  var found: List<List<(Int, Int)>> = [[]]
+  for start in 0..=last_position {
+    for spans in copy found {
+      for end in start..=last_position {
+        if spans.all(span => span.1 < end) { found.push(spans + [(start, end)]) }
+      }
+    }
+  }
+
+  found.map(spans => list(name, spans))
+}
+
+fn for_each_pair(check: fn(Regions<Text>, Regions<Text>)) {
+  seconds = all_lists("b")
+  for first in all_lists("a") {
+    for second in seconds { check(first, second) }
+  }
+}
+
+// Such lists are counted by the Catalan numbers.
+expect all_lists("a").size == 132
+
+test "containing and not containing agree with the model" {
+  for_each_pair((a, b) => {
+    expect spans_of(a.containing(b)) == model.containing(spans_of(a), spans_of(b))
+    expect spans_of(a.not_containing(b)) == model.not_containing(spans_of(a), spans_of(b))
+  })
+}
