@@ -25,7 +25,9 @@ pub fn Regions.containing(self, inners: Regions<T>) -> Regions<T> {
     }
 
     invariant every region in items {
-      region.evidence is :containing(o, inner) and lists(@items, o) and lists(inners.items, inner)
+      region.evidence is :containing(kept, inner)
+        and lists(@items, kept)
+        and lists(inners.items, inner)
     }
 
     invariant every i in 0..at {
@@ -48,6 +50,52 @@ pub fn Regions.not_containing(self, inners: Regions<T>) -> Regions<T> {
   }
 
   @unmatched(first_within_each(@items, inners.items))
+}
+
+// The regions that lie wholly inside one of the outers. The evidence is the first that holds each.
+pub fn Regions.inside(self, outers: Regions<T>) -> Regions<T> {
+  claim every region in result.items {
+    region.evidence is :inside(inner, outer) and lists(@items, inner) and lists(outers.items, outer)
+  }
+
+  claim every inner in @items {
+    has_at(result.items, inner.start, inner.end) == has_around(outers.items, inner.start, inner.end)
+  }
+
+  found = first_around_each(@items, outers.items)
+  var items = List<Region<T>>()
+  for at, inner in @items {
+    invariant is_rising(items)
+    invariant every region in items {
+      every i in at..@items.size {
+        region.start < @items[i].start and region.end < @items[i].end
+      }
+    }
+
+    invariant every region in items {
+      region.evidence is :inside(kept, outer) and lists(@items, kept) and lists(outers.items, outer)
+    }
+
+    invariant every i in 0..at {
+      has_at(items, @items[i].start, @items[i].end) == (found[i] is not none)
+    }
+
+    if found[at] is some(index) {
+      items.push(Region { ..inner, evidence: Frozen.of(:inside(inner, outers.items[index])) })
+    }
+  }
+
+  Regions { items }
+}
+
+// The regions that `inside` leaves out, each with the evidence that it had.
+pub fn Regions.not_inside(self, outers: Regions<T>) -> Regions<T> {
+  claim every region in result.items { lists(@items, region) }
+  claim every inner in @items {
+    has_at(result.items, inner.start, inner.end) != has_around(outers.items, inner.start, inner.end)
+  }
+
+  @unmatched(first_around_each(@items, outers.items))
 }
 
 // Keeps the regions for which nothing was found.
@@ -108,6 +156,42 @@ fn first_within_each<T: Owned>(outers: [Region<T>], inners: [Region<T>]) -> List
     // Of the inners that start late enough, the first also ends soonest, so only it needs a test.
     while next < inners.size and inners[next].start < outer.start { next += 1 }
     found.push(if next < inners.size and inners[next].end <= outer.end { next } else { none })
+  }
+
+  found
+}
+
+// For each inner, finds the index of the first outer that contains it.
+fn first_around_each<T: Owned>(inners: [Region<T>], outers: [Region<T>]) -> List<Size?> {
+  proved require is_rising(inners) and is_rising(outers)
+
+  claim result.size == inners.size
+  claim every i, inner in inners {
+    if result[i] is some(index) {
+      index < outers.size and encloses(outers[index], inner)
+    } else {
+      not has_around(outers, inner.start, inner.end)
+    }
+  }
+
+  var found = List<Size?>(), next = 0
+  for at, inner in inners {
+    invariant found.size == at and 0 <= next <= outers.size
+    invariant every j in 0..next {
+      every i in at..inners.size { outers[j].end < inners[i].end }
+    }
+
+    invariant every i in 0..at {
+      if found[i] is some(index) {
+        index < outers.size and encloses(outers[index], inners[i])
+      } else {
+        not has_around(outers, inners[i].start, inners[i].end)
+      }
+    }
+
+    // Of the outers that end late enough, the first also starts soonest, so only it needs a test.
+    while next < outers.size and outers[next].end < inner.end { next += 1 }
+    found.push(if next < outers.size and outers[next].start <= inner.start { next } else { none })
   }
 
   found

@@ -11,7 +11,10 @@ part filters
 pub data Stretch<T: Owned> { start: Int, end: Int, payload: T }
 
 // Says why a region matched. The regions in it are those of the operation's two inputs.
-pub type Evidence<T: Owned> = marked(Stretch<T>) | containing(outer: Region<T>, inner: Region<T>)
+pub type Evidence<T: Owned> =
+  | marked(Stretch<T>)
+  | containing(outer: Region<T>, inner: Region<T>)
+  | inside(inner: Region<T>, outer: Region<T>)
 
 // One match. Its evidence is shared, so copying a region copies no payloads.
 pub type Region<T: Owned> {
@@ -174,10 +177,16 @@ pub spec fn has_within<T: Owned>(regions: [Region<T>], start: Int, end: Int) -> 
   any region in regions { start <= region.start and region.end <= end }
 }
 
+// Whether some region covers all from start to end.
+pub spec fn has_around<T: Owned>(regions: [Region<T>], start: Int, end: Int) -> Bool {
+  any region in regions { region.start <= start and end <= region.end }
+}
+
 pub spec fn lies_rightly<T: Owned>(evidence: Evidence<T>, start: Int, end: Int) -> Bool {
   match evidence {
     :marked(stretch) => stretch.start == start and stretch.end == end
     :containing(outer, inner) => is_at(outer, start, end) and encloses(outer, inner)
+    :inside(inner, outer) => is_at(inner, start, end) and encloses(outer, inner)
   }
 }
 

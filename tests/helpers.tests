@@ -27,5 +27,6 @@ fn reason(region: Region<Text>) -> Text {
   match region.evidence {
     :marked(stretch) => stretch.payload
     :containing(outer, inner) => "containing({reason(outer)}, {reason(inner)})"
+    :inside(inner, outer) => "inside({reason(inner)}, {reason(outer)})"
   }
 }

@@ -23,3 +23,11 @@ pub fn containing(outers: [Span], inners: [Span]) -> List<Span> {
 pub fn not_containing(outers: [Span], inners: [Span]) -> List<Span> {
   outers.filter(outer => inners.all(inner => not contains(outer, inner)))
 }
+
+pub fn inside(inners: [Span], outers: [Span]) -> List<Span> {
+  inners.filter(inner => outers.any(outer => contains(outer, inner)))
+}
+
+pub fn not_inside(inners: [Span], outers: [Span]) -> List<Span> {
+  inners.filter(inner => outers.all(outer => not contains(outer, inner)))
+}

@@ -35,3 +35,10 @@ test "containing and not containing agree with the model" {
     expect spans_of(a.not_containing(b)) == model.not_containing(spans_of(a), spans_of(b))
   })
 }
+
+test "inside and not inside agree with the model" {
+  for_each_pair((a, b) => {
+    expect spans_of(a.inside(b)) == model.inside(spans_of(a), spans_of(b))
+    expect spans_of(a.not_inside(b)) == model.not_inside(spans_of(a), spans_of(b))
+  })
+}
