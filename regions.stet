@@ -5,7 +5,7 @@
 
 pub module
 
-part filters
+part filters, joins
 
 // The positions from start up to, but not including, end, with a payload of the caller's own.
 pub data Stretch<T: Owned> { start: Int, end: Int, payload: T }
@@ -15,6 +15,7 @@ pub type Evidence<T: Owned> =
   | marked(Stretch<T>)
   | containing(outer: Region<T>, inner: Region<T>)
   | inside(inner: Region<T>, outer: Region<T>)
+  | followed_by(first: Region<T>, second: Region<T>)
 
 // One match. Its evidence is shared, so copying a region copies no payloads.
 pub type Region<T: Owned> {
@@ -163,6 +164,12 @@ pub spec fn encloses<T: Owned>(outer: Region<T>, inner: Region<T>) -> Bool {
   outer.start <= inner.start and inner.end <= outer.end
 }
 
+// The first is over when the second begins, and they aren't both the same empty region.
+pub spec fn in_order<T: Owned>(first: Region<T>, second: Region<T>) -> Bool {
+  first.end <= second.start
+    and not (is_at(first, first.end, first.end) and is_at(second, first.end, first.end))
+}
+
 // Whether the list has this very region, evidence and all.
 pub spec fn lists<T: Owned>(regions: [Region<T>], wanted: Region<T>) -> Bool {
   any region in regions { identical(region, wanted) }
@@ -187,6 +194,8 @@ pub spec fn lies_rightly<T: Owned>(evidence: Evidence<T>, start: Int, end: Int) 
     :marked(stretch) => stretch.start == start and stretch.end == end
     :containing(outer, inner) => is_at(outer, start, end) and encloses(outer, inner)
     :inside(inner, outer) => is_at(inner, start, end) and encloses(outer, inner)
+    :followed_by(first, second) =>
+      first.start == start and second.end == end and in_order(first, second)
   }
 }
 

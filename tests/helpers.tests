@@ -28,5 +28,6 @@ fn reason(region: Region<Text>) -> Text {
     :marked(stretch) => stretch.payload
     :containing(outer, inner) => "containing({reason(outer)}, {reason(inner)})"
     :inside(inner, outer) => "inside({reason(inner)}, {reason(outer)})"
+    :followed_by(first, second) => "followed_by({reason(first)}, {reason(second)})"
   }
 }

@@ -31,3 +31,15 @@ pub fn inside(inners: [Span], outers: [Span]) -> List<Span> {
 pub fn not_inside(inners: [Span], outers: [Span]) -> List<Span> {
   inners.filter(inner => outers.all(outer => not contains(outer, inner)))
 }
+
+pub fn comes_before(first: Span, second: Span) -> Bool {
+  first.end <= second.start and first != second
+}
+
+pub fn followed_by(firsts: [Span], seconds: [Span]) -> List<Span> {
+  tightest(firsts.flat_map(first => {
+    seconds
+      .filter(second => comes_before(first, second))
+      .map(second => Span { start: first.start, end: second.end })
+  }))
+}

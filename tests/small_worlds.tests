@@ -42,3 +42,9 @@ test "inside and not inside agree with the model" {
     expect spans_of(a.not_inside(b)) == model.not_inside(spans_of(a), spans_of(b))
   })
 }
+
+test "followed by agrees with the model" {
+  for_each_pair((a, b) => {
+    expect spans_of(a.followed_by(b)) == model.followed_by(spans_of(a), spans_of(b))
+  })
+}

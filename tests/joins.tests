@@ -1,0 +1,18 @@
+import ./helpers { list, positions, reasons }
+
+test "followed by pairs the last of a run of firsts with the next second" {
+  found = list("a", [(0, 1), (2, 3), (10, 11), (20, 21)])
+    .followed_by(list("b", [(5, 6), (7, 8), (12, 13)]))
+  expect positions(found) == "2..6 10..13"
+  expect reasons(found) == "followed_by(a1, b0) followed_by(a2, b2)"
+}
+
+test "a region is followed by one that touches it, but not by one that overlaps it" {
+  expect positions(list("a", [(0, 5)]).followed_by(list("b", [(5, 9)]))) == "0..9"
+  expect positions(list("a", [(0, 5)]).followed_by(list("b", [(4, 9)]))) == ""
+}
+
+test "page breaks that are followed by page breaks give the pages" {
+  breaks = list("a", [(0, 0), (40, 40), (90, 90)])
+  expect positions(breaks.followed_by(breaks)) == "0..40 40..90"
+}
