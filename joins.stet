@@ -60,3 +60,61 @@ pub fn Regions.followed_by(self, seconds: Regions<T>) -> Regions<T> {
 
 // The second test keeps an empty region from following itself.
 fn Region.precedes(self, other: Region<T>) -> Bool { @end <= other.start and @start < other.end }
+
+// The tightest regions that cover one of these and one of the others, in either order. The two may
+// overlap.
+pub fn Regions.both(self, others: Regions<T>) -> Regions<T> {
+  claim every region in result.items {
+    region.evidence is :both(left, right) and lists(@items, left) and lists(others.items, right)
+  }
+
+  claim every left in @items {
+    every right in others.items {
+      has_within(result.items, min(left.start, right.start), max(left.end, right.end))
+    }
+  }
+
+  lefts = @items
+  rights = others.items
+  var items = List<Region<T>>(), i = 0, j = 0
+  while i < lefts.size and j < rights.size {
+    invariant is_rising(items) and 0 <= i <= lefts.size and 0 <= j <= rights.size
+    invariant every region in items {
+      region.evidence is :both(a, b) and lists(lefts, a) and lists(rights, b)
+    }
+
+    invariant if i < lefts.size and j < rights.size {
+      every region in items {
+        region.start < min(lefts[i].start, rights[j].start)
+          and region.end < max(lefts[i].end, rights[j].end)
+      }
+    }
+
+    invariant every a in lefts {
+      every b in rights {
+        has_within(items, min(a.start, b.start), max(a.end, b.end))
+          or (i < lefts.size
+            and j < rights.size
+            and max(lefts[i].end, rights[j].end) <= max(a.end, b.end))
+      }
+    }
+
+    left = lefts[i]
+    right = rights[j]
+    start = min(left.start, right.start)
+    end = max(left.end, right.end)
+
+    // A later region that fits before the same end can only tighten the match.
+    if lefts.get(i + 1) is some(later) and later.end <= end {
+      i += 1
+    } else if rights.get(j + 1) is some(later) and later.end <= end {
+      j += 1
+    } else {
+      items.push(Region { start, end, evidence: Frozen.of(:both(left, right)) })
+      if left.start == start { i += 1 }
+      if right.start == start { j += 1 }
+    }
+  }
+
+  Regions { items }
+}

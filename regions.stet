@@ -16,6 +16,7 @@ pub type Evidence<T: Owned> =
   | containing(outer: Region<T>, inner: Region<T>)
   | inside(inner: Region<T>, outer: Region<T>)
   | followed_by(first: Region<T>, second: Region<T>)
+  | both(left: Region<T>, right: Region<T>)
 
 // One match. Its evidence is shared, so copying a region copies no payloads.
 pub type Region<T: Owned> {
@@ -196,6 +197,7 @@ pub spec fn lies_rightly<T: Owned>(evidence: Evidence<T>, start: Int, end: Int) 
     :inside(inner, outer) => is_at(inner, start, end) and encloses(outer, inner)
     :followed_by(first, second) =>
       first.start == start and second.end == end and in_order(first, second)
+    :both(left, right) => start == min(left.start, right.start) and end == max(left.end, right.end)
   }
 }
 

@@ -29,5 +29,6 @@ fn reason(region: Region<Text>) -> Text {
     :containing(outer, inner) => "containing({reason(outer)}, {reason(inner)})"
     :inside(inner, outer) => "inside({reason(inner)}, {reason(outer)})"
     :followed_by(first, second) => "followed_by({reason(first)}, {reason(second)})"
+    :both(left, right) => "both({reason(left)}, {reason(right)})"
   }
 }

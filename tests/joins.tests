@@ -16,3 +16,16 @@ test "page breaks that are followed by page breaks give the pages" {
   breaks = list("a", [(0, 0), (40, 40), (90, 90)])
   expect positions(breaks.followed_by(breaks)) == "0..40 40..90"
 }
+
+test "both takes its two parts in either order, and its matches may overlap" {
+  found = list("a", [(0, 1), (2, 3), (10, 11)]).both(list("b", [(5, 6), (7, 8)]))
+  expect positions(found) == "2..6 7..11"
+  expect reasons(found) == "both(a1, b0) both(a2, b1)"
+  expect positions(list("a", [(0, 1), (8, 9)]).both(list("b", [(4, 5)]))) == "0..5 4..9"
+}
+
+test "both gives a wide region once, with the last of the others that it holds" {
+  found = list("a", [(0, 10)]).both(list("b", [(1, 2), (5, 6)]))
+  expect positions(found) == "0..10"
+  expect reasons(found) == "both(a0, b1)"
+}

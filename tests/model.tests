@@ -43,3 +43,11 @@ pub fn followed_by(firsts: [Span], seconds: [Span]) -> List<Span> {
       .map(second => Span { start: first.start, end: second.end })
   }))
 }
+
+pub fn covering(a: Span, b: Span) -> Span {
+  Span { start: min(a.start, b.start), end: max(a.end, b.end) }
+}
+
+pub fn both(lefts: [Span], rights: [Span]) -> List<Span> {
+  tightest(lefts.flat_map(left => rights.map(right => covering(left, right))))
+}

@@ -48,3 +48,9 @@ test "followed by agrees with the model" {
     expect spans_of(a.followed_by(b)) == model.followed_by(spans_of(a), spans_of(b))
   })
 }
+
+test "both agrees with the model" {
+  for_each_pair((a, b) => {
+    expect spans_of(a.both(b)) == model.both(spans_of(a), spans_of(b))
+  })
+}
