@@ -118,3 +118,55 @@ pub fn Regions.both(self, others: Regions<T>) -> Regions<T> {
 
   Regions { items }
 }
+
+// The tightest regions of the two lists, each with the evidence that it had. Of two that lie in the
+// same place, it keeps this list's.
+pub fn Regions.either(self, others: Regions<T>) -> Regions<T> {
+  claim every region in result.items { lists(@items, region) or lists(others.items, region) }
+  claim every left in @items { has_within(result.items, left.start, left.end) }
+  claim every right in others.items { has_within(result.items, right.start, right.end) }
+
+  lefts = @items
+  rights = others.items
+  var items = List<Region<T>>(), i = 0, j = 0
+  while i < lefts.size or j < rights.size {
+    invariant is_rising(items) and 0 <= i <= lefts.size and 0 <= j <= rights.size
+    invariant every region in items { lists(lefts, region) or lists(rights, region) }
+    invariant if i < lefts.size {
+      every region in items { region.start < lefts[i].start and region.end < lefts[i].end }
+    }
+
+    invariant if j < rights.size {
+      every region in items {
+        region.start < rights[j].start and region.end < rights[j].end
+      }
+    }
+
+    invariant every p in 0..i {
+      has_within(items, lefts[p].start, lefts[p].end)
+        or (j < rights.size and encloses(lefts[p], rights[j]))
+    }
+
+    invariant every q in 0..j {
+      has_within(items, rights[q].start, rights[q].end)
+        or (i < lefts.size and encloses(rights[q], lefts[i]))
+    }
+
+    has_pair = i < lefts.size and j < rights.size
+    if has_pair and rights[j].contains(lefts[i]) {
+      j += 1
+    } else if has_pair and lefts[i].contains(rights[j]) {
+      i += 1
+    } else if j == rights.size or (has_pair and lefts[i].start < rights[j].start) {
+      items.push(lefts[i])
+      i += 1
+    } else {
+      items.push(rights[j])
+      j += 1
+    }
+  }
+
+  Regions { items }
+}
+
+fn Region.contains(self, other: Region<T>) -> Bool { @start <= other.start and other.end <= @end }

@@ -29,3 +29,13 @@ test "both gives a wide region once, with the last of the others that it holds" 
   expect positions(found) == "0..10"
   expect reasons(found) == "both(a0, b1)"
 }
+
+test "either merges the lists, and drops a region that contains one of the other's" {
+  found = list("a", [(0, 10), (12, 13), (30, 35)]).either(list("b", [(2, 3), (11, 20), (33, 40)]))
+  expect positions(found) == "2..3 12..13 30..35 33..40"
+  expect reasons(found) == "b0 a1 a2 b2"
+}
+
+test "of two regions in one place, either keeps the first list's" {
+  expect reasons(list("a", [(1, 2)]).either(list("b", [(1, 2)]))) == "a0"
+}

@@ -51,3 +51,5 @@ pub fn covering(a: Span, b: Span) -> Span {
 pub fn both(lefts: [Span], rights: [Span]) -> List<Span> {
   tightest(lefts.flat_map(left => rights.map(right => covering(left, right))))
 }
+
+pub fn either(lefts: [Span], rights: [Span]) -> List<Span> { tightest(lefts + rights) }

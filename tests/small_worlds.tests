@@ -54,3 +54,9 @@ test "both agrees with the model" {
     expect spans_of(a.both(b)) == model.both(spans_of(a), spans_of(b))
   })
 }
+
+test "either agrees with the model" {
+  for_each_pair((a, b) => {
+    expect spans_of(a.either(b)) == model.either(spans_of(a), spans_of(b))
+  })
+}
