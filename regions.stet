@@ -146,6 +146,28 @@ fn mark<T: Owned>(take stretch: Stretch<T>) -> Region<T> {
   Region { start: stretch.start, end: stretch.end, evidence: Frozen.of(:marked(stretch)) }
 }
 
+// Copies of the original stretches that produced this match, in the order that the query names
+// their lists. One that played two parts is given twice.
+pub fn Region.stretches<T: Owned + Copy>(self) -> List<Stretch<T>> {
+  claim identical(result, leaves(self))
+
+  // A query that's built in a loop can be too deep to recurse over.
+  var found = List<Stretch<T>>(), pending: List<Region<T>> = [self]
+  while pending.pop() is some(region) {
+    invariant identical(found + stacked_leaves(pending), leaves(self))
+
+    match region.evidence {
+      :marked(stretch) => found.push(stretch)
+      :containing(a, b) | :inside(a, b) | :followed_by(a, b) | :both(a, b) => {
+        pending.push(b)
+        pending.push(a)
+      }
+    }
+  }
+
+  found
+}
+
 // The claims are written in terms of these definitions, which are never compiled.
 
 // Starts and ends both rise, which is to say that the list is sorted and nothing in it nests.
@@ -221,4 +243,16 @@ pub spec fn has_nesting<T: Owned>(stretches: [Stretch<T>]) -> Bool {
       i != j and outer.start <= inner.start and inner.end <= outer.end
     }
   }
+}
+
+pub spec fn leaves<T: Owned>(region: Region<T>) -> [Stretch<T>] {
+  match region.evidence {
+    :marked(stretch) => [stretch]
+    :containing(a, b) | :inside(a, b) | :followed_by(a, b) | :both(a, b) => leaves(a) + leaves(b)
+  }
+}
+
+spec fn stacked_leaves<T: Owned>(stack: [Region<T>]) -> [Stretch<T>] {
+  top = stack.last() else return []
+  leaves(top) + stacked_leaves(stack[..stack.size - 1])
 }

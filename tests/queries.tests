@@ -1,0 +1,96 @@
+// Tests of operations that are composed.
+import ../regions { Region, Regions, Span, Stretch }
+import ./helpers { list, named, positions, spans_of }
+import ./model
+
+fn payloads(region: Region<Text>) -> Text {
+  region.stretches().map(stretch => stretch.payload).join(" ")
+}
+
+test "the quotations in which one topic follows the other" {
+  chapters = list("chapter", [(0, 50), (50, 100)])
+  quotations = list("quotation", [(5, 20), (25, 40), (60, 80), (85, 95)])
+  whales = list("whale", [(6, 7), (35, 36), (62, 63), (65, 66), (82, 83)])
+  seas = list("sea", [(10, 11), (30, 31), (45, 46), (70, 71), (90, 91)])
+
+  found = quotations.containing(whales.followed_by(seas)).inside(chapters)
+  expect positions(found) == "5..20 60..80"
+  expect payloads(found.items[0]) == "quotation0 whale0 sea0 chapter0"
+  expect payloads(found.items[1]) == "quotation2 whale3 sea3 chapter1"
+}
+
+test "a stretch that plays two parts is given twice" {
+  words = list("a", [(0, 1)])
+  expect payloads(words.both(words).items[0]) == "a0 a0"
+}
+
+test "a query may be very deep" {
+  words = list("a", [(0, 1)])
+  var found = words
+  for _ in 0..200_000 { found = found.inside(words) }
+  expect found.items[0].stretches().size == 200_001
+}
+
+test "positions may be at the ends of Int" {
+  (low, high) = (Int.min_value(), Int.max_value())
+  edges = list("a", [(high, high), (low, low)])
+  expect spans_of(edges.followed_by(edges)) == [Span { start: low, end: high }]
+}
+
+type Start = Int where 0 <= it <= 40
+type Length = Int where 0 <= it <= 8
+type Drawn = List<(Start, Length)>
+type Operation = containing | not_containing | inside | not_inside | followed_by | both | either
+
+// Its inputs are picked from the three drawn lists and the earlier steps' results.
+data Step { operation: Operation, left: u8, right: u8 }
+
+// The evidence can double in size at each step.
+type Steps = List<Step> where it.size <= 10
+
+test "any query agrees with the model, and its evidence is in place" (
+  drawn: [Drawn; 3],
+  steps: Steps,
+) {
+  var given = List<Stretch<Text>>(), results = List<Regions<Text>>(), models = List<List<Span>>()
+  for at, spans in drawn {
+    stretches = named("list{at}.", spans.map(((start, length)) => (Int(start), start + length)))
+    given.extend(stretches)
+    results.push(Regions.tightest(stretches))
+    models.push(model.tightest(stretches.map(stretch => stretch.span())))
+  }
+
+  for step in steps {
+    (left, right) = (Int(step.left) % results.size, Int(step.right) % results.size)
+    (a, b, x, y) = (results[left], results[right], models[left], models[right])
+    (found, wanted) = match step.operation {
+      :containing => (a.containing(b), model.containing(x, y))
+      :not_containing => (a.not_containing(b), model.not_containing(x, y))
+      :inside => (a.inside(b), model.inside(x, y))
+      :not_inside => (a.not_inside(b), model.not_inside(x, y))
+      :followed_by => (a.followed_by(b), model.followed_by(x, y))
+      :both => (a.both(b), model.both(x, y))
+      :either => (a.either(b), model.either(x, y))
+    }
+
+    expect spans_of(found) == wanted
+    expect found.items.all(
+      region => is_in_place(region) and region.stretches().all(stretch => given.has(stretch))
+    )
+    results.push(found)
+    models.push(wanted)
+  }
+}
+
+fn is_in_place(region: Region<Text>) -> Bool {
+  span = region.span()
+  (a, b, holds) = match region.evidence {
+    :marked(stretch) => return stretch.span() == span
+    :containing(a, b) => (a, b, a.span() == span and model.contains(span, b.span()))
+    :inside(a, b) => (a, b, a.span() == span and model.contains(b.span(), span))
+    :followed_by(a, b) => (a, b, model.followed_by([a.span()], [b.span()]) == [span])
+    :both(a, b) => (a, b, model.covering(a.span(), b.span()) == span)
+  }
+
+  holds and is_in_place(a) and is_in_place(b)
+}
