@@ -1,5 +1,5 @@
 // Laws about several calls. This file is only here for its proofs, and users can't import it.
-import ./regions { Region, Regions, has_at }
+import ./regions { Region, Regions, encloses, has_at, in_order }
 
 // Each region of the whole is in exactly one part, and the parts have no others.
 pub spec fn splits(whole: [Region<Int>], one: [Region<Int>], other: [Region<Int>]) -> Bool {
@@ -16,4 +16,53 @@ pub proof fn containing_splits(a: Regions<Int>, b: Regions<Int>) {
 
 pub proof fn inside_splits(a: Regions<Int>, b: Regions<Int>) {
   claim splits(a.items, a.inside(b).items, a.not_inside(b).items)
+}
+
+// Every operation returns a Regions, so this covers every result.
+pub proof fn sorted_and_never_nested(list: Regions<Int>) {
+  claim every i in 1..list.items.size { list.items[i - 1].start < list.items[i].start }
+  claim every i, outer in list.items {
+    every j, inner in list.items { i == j or not encloses(outer, inner) }
+  }
+}
+
+// No region of the list has start..end as a smaller part of it.
+pub spec fn none_is_looser(found: [Region<Int>], start: Int, end: Int) -> Bool {
+  every region in found {
+    if region.start <= start and end <= region.end { region.start == start and region.end == end }
+  }
+}
+
+pub proof fn joins_are_tightest(a: Regions<Int>, b: Regions<Int>) {
+  claim every x in a.items {
+    every y in b.items {
+      if in_order(x, y) { none_is_looser(a.followed_by(b).items, x.start, y.end) }
+    }
+  }
+
+  claim every x in a.items {
+    every y in b.items {
+      none_is_looser(a.both(b).items, min(x.start, y.start), max(x.end, y.end))
+    }
+  }
+
+  claim every x in a.items { none_is_looser(a.either(b).items, x.start, x.end) }
+  claim every y in b.items { none_is_looser(a.either(b).items, y.start, y.end) }
+}
+
+// Dropping the looser matches along the way never costs the researcher a quotation, and she never
+// gets one that lacks her topics.
+pub proof fn finds_exactly_her_quotations(
+  quotations: Regions<Int>,
+  firsts: Regions<Int>,
+  seconds: Regions<Int>,
+) {
+  claim every quotation in quotations.items {
+    has_at(quotations.containing(firsts.followed_by(seconds)).items, quotation.start, quotation.end)
+      == any first in firsts.items {
+        any second in seconds.items {
+          in_order(first, second) and encloses(quotation, first) and encloses(quotation, second)
+        }
+      }
+  }
 }
