@@ -7,6 +7,8 @@ pub module
 
 part filters, joins
 
+must only panic explicitly
+
 // The positions from start up to, but not including, end, with a payload of the caller's own.
 pub data Stretch<T: Owned> { start: Int, end: Int, payload: T }
 
@@ -155,6 +157,7 @@ pub fn Region.stretches<T: Owned + Copy>(self) -> List<Stretch<T>> {
   var found = List<Stretch<T>>(), pending: List<Region<T>> = [self]
   while pending.pop() is some(region) {
     invariant identical(found + stacked_leaves(pending), leaves(self))
+    decreases pending.sum(each => node_count(each))
 
     match region.evidence {
       :marked(stretch) => found.push(stretch)
@@ -255,4 +258,14 @@ pub spec fn leaves<T: Owned>(region: Region<T>) -> [Stretch<T>] {
 spec fn stacked_leaves<T: Owned>(stack: [Region<T>]) -> [Stretch<T>] {
   top = stack.last() else return []
   leaves(top) + stacked_leaves(stack[..stack.size - 1])
+}
+
+spec fn node_count<T: Owned>(region: Region<T>) -> Int {
+  claim result > 0
+
+  match region.evidence {
+    :marked(_) => 1
+    :containing(a, b) | :inside(a, b) | :followed_by(a, b) | :both(a, b) =>
+      1 + node_count(a) + node_count(b)
+  }
 }
