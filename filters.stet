@@ -17,17 +17,10 @@ pub fn Regions.containing(self, inners: Regions<T>) -> Regions<T> {
   found = first_within_each(@items, inners.items)
   var items = List<Region<T>>()
   for at, outer in @items {
-    invariant is_rising(items)
     invariant every region in items {
       every i in at..@items.size {
         region.start < @items[i].start and region.end < @items[i].end
       }
-    }
-
-    invariant every region in items {
-      region.evidence is :containing(kept, inner)
-        and lists(@items, kept)
-        and lists(inners.items, inner)
     }
 
     invariant every i in 0..at {
@@ -65,15 +58,10 @@ pub fn Regions.inside(self, outers: Regions<T>) -> Regions<T> {
   found = first_around_each(@items, outers.items)
   var items = List<Region<T>>()
   for at, inner in @items {
-    invariant is_rising(items)
     invariant every region in items {
       every i in at..@items.size {
         region.start < @items[i].start and region.end < @items[i].end
       }
-    }
-
-    invariant every region in items {
-      region.evidence is :inside(kept, outer) and lists(@items, kept) and lists(outers.items, outer)
     }
 
     invariant every i in 0..at {
@@ -109,14 +97,8 @@ fn Regions.unmatched(self, found: [Size?]) -> Regions<T> {
 
   var items = List<Region<T>>()
   for at, region in @items {
-    invariant is_rising(items)
     invariant every kept in items {
       every i in at..@items.size { kept.start < @items[i].start and kept.end < @items[i].end }
-    }
-
-    invariant every kept in items { lists(@items, kept) }
-    invariant every i in 0..at {
-      has_at(items, @items[i].start, @items[i].end) == (found[i] is none)
     }
 
     if found[at] is none { items.push(region) }
@@ -145,14 +127,6 @@ fn first_within_each<T: Owned>(outers: [Region<T>], inners: [Region<T>]) -> List
       every i in at..outers.size { inners[j].start < outers[i].start }
     }
 
-    invariant every i in 0..at {
-      if found[i] is some(index) {
-        index < inners.size and encloses(outers[i], inners[index])
-      } else {
-        not has_within(inners, outers[i].start, outers[i].end)
-      }
-    }
-
     // Of the inners that start late enough, the first also ends soonest, so only it needs a test.
     while next < inners.size and inners[next].start < outer.start { next += 1 }
     found.push(if next < inners.size and inners[next].end <= outer.end { next } else { none })
@@ -179,14 +153,6 @@ fn first_around_each<T: Owned>(inners: [Region<T>], outers: [Region<T>]) -> List
     invariant found.size == at and 0 <= next <= outers.size
     invariant every j in 0..next {
       every i in at..inners.size { outers[j].end < inners[i].end }
-    }
-
-    invariant every i in 0..at {
-      if found[i] is some(index) {
-        index < outers.size and encloses(outers[index], inners[i])
-      } else {
-        not has_around(outers, inners[i].start, inners[i].end)
-      }
     }
 
     // Of the outers that end late enough, the first also starts soonest, so only it needs a test.

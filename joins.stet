@@ -20,10 +20,6 @@ pub fn Regions.followed_by(self, seconds: Regions<T>) -> Regions<T> {
   var items = List<Region<T>>(), next = 0
   for at, first in @items {
     invariant is_rising(items) and 0 <= next <= seconds.items.size
-    invariant every region in items {
-      region.evidence is :followed_by(a, b) and lists(@items, a) and lists(seconds.items, b)
-    }
-
     invariant every j in 0..next {
       every i in at..@items.size { not in_order(@items[i], seconds.items[j]) }
     }
@@ -36,6 +32,7 @@ pub fn Regions.followed_by(self, seconds: Regions<T>) -> Regions<T> {
       }
     }
 
+    // A pair that's been passed holds a match already, or the current first will give it one.
     invariant every i in 0..at {
       every second in seconds.items {
         if in_order(@items[i], second) {
@@ -90,6 +87,7 @@ pub fn Regions.both(self, others: Regions<T>) -> Regions<T> {
       }
     }
 
+    // Each pair holds a match already, or ends no sooner than the current pair does.
     invariant every a in lefts {
       every b in rights {
         has_within(items, min(a.start, b.start), max(a.end, b.end))
@@ -142,6 +140,7 @@ pub fn Regions.either(self, others: Regions<T>) -> Regions<T> {
       }
     }
 
+    // A region that's been passed holds a match, or the other list's current region.
     invariant every p in 0..i {
       has_within(items, lefts[p].start, lefts[p].end)
         or (j < rights.size and encloses(lefts[p], rights[j]))

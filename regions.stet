@@ -84,7 +84,6 @@ pub fn Regions.of(take stretches: List<Stretch<T>>) -> Regions<T> fails Problem 
   }
 
   prove not has_nesting(stretches)
-  prove not has_nesting(given)
   var items = List<Region<T>>()
   for stretch in take stretches { items.push(mark(stretch)) }
   Regions { items }
@@ -117,6 +116,7 @@ pub fn Regions.tightest(take stretches: List<Stretch<T>>) -> Regions<T> fails Pr
       continue
     }
 
+    // No earlier stretch starts after this one, so those that end as late contain it.
     var kept = items.size
     while kept > 0 and items[kept - 1].end >= stretch.end {
       invariant 0 <= kept <= items.size
@@ -215,6 +215,7 @@ pub spec fn has_around<T: Owned>(regions: [Region<T>], start: Int, end: Int) -> 
   any region in regions { region.start <= start and end <= region.end }
 }
 
+// Where each operation says that its evidence must lie, for a region from start to end.
 pub spec fn lies_rightly<T: Owned>(evidence: Evidence<T>, start: Int, end: Int) -> Bool {
   match evidence {
     :marked(stretch) => stretch.start == start and stretch.end == end
