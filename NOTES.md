@@ -12,3 +12,12 @@
 4. The evidence is my own stretches, with the positions and payloads that I gave them.
 5. No match is missed: one is left out only if it contains a match that's in the result.
 6. Only the tightest matches are given: no smaller match lies within one.
+
+## Other rules
+- A region contains one that shares its start, its end or both.
+- An empty stretch on a boundary, such as `10..10`, is inside the regions on both sides of it.
+- No region follows itself, even an empty one. So page breaks that are followed by page breaks give the pages.
+- The two parts of `both` may overlap, or be the same stretch. `stretches()` gives a stretch once for each part that it played.
+- If several regions could be the evidence, `containing` and `inside` give the first, and `both` gives the last of each list that fits in the match.
+- Of two regions in the same place, `a.either(b)` keeps a's.
+- The second list of `not_containing` or `not_inside` adds nothing to the evidence.

@@ -1,2 +1,68 @@
 # regions
-An algebra over sorted lists of marked stretches, which yields only the tightest matches.
+An algebra over sorted lists of marked stretches, which yields only the tightest matches. Mark the chapters, quotations and topics of a text, or the events on a timeline, and ask how they lie against one another. Each match comes with the stretches that produced it.
+
+Add it to your program with `stet add PATH_TO_THIS_FOLDER text/regions`.
+
+```stet
+import text/regions { Regions, Stretch }
+
+fn main() {
+  quotations = Regions.of([
+    Stretch { start: 0, end: 40, payload: "the mate" },
+    Stretch { start: 50, end: 90, payload: "the captain" },
+  ])
+
+  whales = Regions.of([
+    Stretch { start: 5, end: 10, payload: "whale" },
+    Stretch { start: 80, end: 85, payload: "whale" },
+  ])
+
+  seas = Regions.of([
+    Stretch { start: 30, end: 33, payload: "sea" },
+    Stretch { start: 55, end: 58, payload: "sea" },
+  ])
+
+  for found in quotations.containing(whales.followed_by(seas)).items {
+    payloads = found.stretches().map(stretch => stretch.payload)
+    Console.print("{found.span()}: {payloads.join(", ")}")  // 0..40: the mate, whale, sea
+  }
+}
+```
+
+demo/main.stet does the same on a real text, with a payload type of its own.
+
+## Making a list
+A stretch runs from `start` up to, but not including, `end`. Its payload is of any type that owns its data, and all the lists of a query share that type. Stretches may come in any order, overlap or be empty. One that ends before it starts fails with `:backward`.
+
+| Call | If one stretch contains or repeats another |
+|-|-|
+| `Regions.of(stretches)` | It fails with `:nested(outer, inner)`. |
+| `Regions.tightest(stretches)` | It drops the outer one, or the later of two in the same place. |
+
+To search things that nest, such as quotations within quotations, make a list for each depth.
+
+## Operations
+Each returns another list, and takes time in proportion to the sizes of its two inputs: well under a second for a million stretches each.
+
+| Call | Its regions | A region's `evidence` |
+|-|-|-|
+| `a.containing(b)` | Those of a that contain one of b | `:containing(outer, inner)` |
+| `a.not_containing(b)` | The rest of a | What it had in a |
+| `a.inside(b)` | Those of a that lie inside one of b | `:inside(inner, outer)` |
+| `a.not_inside(b)` | The rest of a | What it had in a |
+| `a.followed_by(b)` | The tightest that run from one of a to a later one of b. The two may touch, but not overlap. | `:followed_by(first, second)` |
+| `a.both(b)` | The tightest that cover one of a and one of b, in either order | `:both(left, right)` |
+| `a.either(b)` | The tightest of a and b together | What it had in a or b |
+
+A list's `items` are its regions, in order. Each has a `start`, an `end` and its `evidence`, which is a tree of the regions that matched, with `:marked(stretch)` at its leaves. `region.stretches()` lists those leaves, in the order that the query names their lists. The evidence is one reason for the match, and not every reason: to get all the mentions in quotations, ask for `mentions.inside(quotations)`.
+
+## What's proved
+- Every list is sorted, and none of its regions contains another.
+- Containing and not containing split a list exactly in two, as do inside and not inside, and each region goes to the right side.
+- The evidence for each match lies where the operation says it must, and is made of its inputs' regions, unchanged. `stretches()` gives exactly the original stretches in that evidence.
+- Followed by, both and either miss nothing, and give only the tightest: each possible match contains a result, and no result contains a smaller possible match.
+- The query above finds exactly the quotations in which one topic follows the other.
+- `of` fails exactly when a stretch is backward, nested or repeated, and otherwise keeps every stretch. `tightest` fails only for a backward one, and drops only those that contain one that it keeps.
+- No index or sum in the package goes out of range.
+
+The proofs are checked with Int payloads, and the code never looks at a payload. Only tests cover which evidence is chosen when several would do, and which stretches a failure names. The tests also compare each operation with a slow model, on every pair of lists that fit in 0..4 and on generated queries. The speed is only measured, by test/large.stet.
