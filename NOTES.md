@@ -12,6 +12,7 @@
 4. The evidence is my own stretches, with the positions and payloads that I gave them.
 5. No match is missed: one is left out only if it contains a match that's in the result.
 6. Only the tightest matches are given: no smaller match lies within one.
+7. A refusal names stretches that I gave, and they have the fault that it says they have.
 
 ## Other rules
 - A region contains one that shares its start, its end or both.
@@ -21,3 +22,4 @@
 - If several regions could be the evidence, `containing` and `inside` give the first, and `both` gives the last of each list that fits in the match.
 - Of two regions in the same place, `a.either(b)` keeps a's.
 - The second list of `not_containing` or `not_inside` adds nothing to the evidence.
+- A refusal names one fault, however many the list has. A backward stretch is reported ahead of any nesting.

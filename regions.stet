@@ -58,6 +58,9 @@ pub fn Regions.of(take stretches: List<Stretch<T>>) -> Regions<T> fails Problem 
   spec given = old stretches
 
   claim fails == (has_backward(given) or has_nesting(given))
+  claim if has_backward(given) { fails :backward(_) }
+  claim if fails :backward(span) { names_backward(given, span) }
+  claim if fails :nested(outer, inner) { names_nested(given, outer, inner) }
   claim if succeeds {
     result.items.size == given.size and all_given(result.items, given)
   }
@@ -95,6 +98,7 @@ pub fn Regions.tightest(take stretches: List<Stretch<T>>) -> Regions<T> fails Pr
   spec given = old stretches
 
   claim fails == has_backward(given)
+  claim if fails { fails :backward(span) and names_backward(given, span) }
   claim if succeeds { all_given(result.items, given) }
   claim if succeeds {
     every stretch in given { has_within(result.items, stretch.start, stretch.end) }
@@ -247,6 +251,22 @@ pub spec fn has_nesting<T: Owned>(stretches: [Stretch<T>]) -> Bool {
       i != j and outer.start <= inner.start and inner.end <= outer.end
     }
   }
+}
+
+// One of the stretches lies at this span, and it does end before it starts.
+pub spec fn names_backward<T: Owned>(stretches: [Stretch<T>], span: Span) -> Bool {
+  span.end < span.start and any stretch in stretches { lies_at(stretch, span) }
+}
+
+// Two different stretches lie at these spans, and the outer does contain the inner.
+pub spec fn names_nested<T: Owned>(stretches: [Stretch<T>], outer: Span, inner: Span) -> Bool {
+  outer.start <= inner.start and inner.end <= outer.end and any i, one in stretches {
+    any j, other in stretches { i != j and lies_at(one, outer) and lies_at(other, inner) }
+  }
+}
+
+pub spec fn lies_at<T: Owned>(stretch: Stretch<T>, span: Span) -> Bool {
+  stretch.start == span.start and stretch.end == span.end
 }
 
 pub spec fn leaves<T: Owned>(region: Region<T>) -> [Stretch<T>] {

@@ -32,6 +32,17 @@ test refusal {
   [(0, 9), (1, 10)] => "accepted"
 }
 
+test "a refusal names the stretches at fault, and not their neighbors" {
+  nested = "the stretch 10..20 contains 12..13, which is in the same list"
+  expect refusal([(0, 1), (10, 20), (12, 13)]) == nested
+  expect refusal([(30, 31), (12, 13), (0, 1), (10, 20)]) == nested
+  expect refusal([(7, 6), (10, 11)]) == "the stretch 7..6 ends before it starts"
+}
+
+test "a backward stretch is reported ahead of any nesting" {
+  expect refusal([(0, 9), (2, 3), (21, 20)]) == "the stretch 21..20 ends before it starts"
+}
+
 unique type Manuscript { shelf: Int }
 
 test "a payload needn't be copyable" {
@@ -53,9 +64,14 @@ test "tightest refuses a stretch that ends before it starts" {
 type Start = Int where 0 <= it <= 20
 type Length = Int where 0 <= it <= 5
 
+fn forward(drawn: [(Start, Length)]) -> List<(Int, Int)> {
+  drawn.map(((start, length)) => (Int(start), start + length))
+}
+
 test "lists are made as the model makes them" (drawn: List<(Start, Length)>) {
-  stretches = named("a", drawn.map(((start, length)) => (Int(start), start + length)))
-  wanted = model.tightest(stretches.map(stretch => stretch.span()))
+  stretches = named("a", forward(drawn))
+  spans = stretches.map(stretch => stretch.span())
+  wanted = model.tightest(spans)
   regions = Regions.tightest(stretches)
   expect spans_of(regions) == wanted
   for region in regions.items {
@@ -66,6 +82,16 @@ test "lists are made as the model makes them" (drawn: List<(Start, Length)>) {
   if wanted.size == stretches.size {
     expect spans_of(Regions.of(stretches)) == wanted
   } else {
-    expect Regions.of(stretches) fails :nested(_, _)
+    expect Regions.of(stretches) fails :nested(outer, inner)
+      and model.nested_pairs(spans).has((outer, inner))
   }
+}
+
+test "a backward stretch is named, wherever it is in the list" (
+  before: List<(Start, Length)>,
+  after: List<(Start, Length)>,
+) {
+  stretches = named("a", forward(before) + [(7, 6)] + forward(after))
+  expect Regions.of(stretches) fails :backward(Span { start: 7, end: 6 })
+  expect Regions.tightest(stretches) fails :backward(Span { start: 7, end: 6 })
 }

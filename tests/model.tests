@@ -6,6 +6,18 @@ pub fn contains(outer: Span, inner: Span) -> Bool {
   outer.start <= inner.start and inner.end <= outer.end
 }
 
+// Every outer and inner that a list could be refused for.
+pub fn nested_pairs(spans: [Span]) -> List<(Span, Span)> {
+  var pairs = List<(Span, Span)>()
+  for i, outer in spans {
+    for j, inner in spans {
+      if i != j and contains(outer, inner) { pairs.push((outer, inner)) }
+    }
+  }
+
+  pairs
+}
+
 // Drops repeats, and any match that wholly contains a smaller one, and sorts the rest.
 pub fn tightest(matches: [Span]) -> List<Span> {
   var kept = List<Span>()
