@@ -1,4 +1,5 @@
 import ../regions { Region, Regions, Span, Stretch }
+import ./model { Match }
 
 // Stretches whose payloads are the name and a number, such as a0 and a1.
 pub fn named(name: Str, spans: [(Int, Int)]) -> List<Stretch<Text>> {
@@ -22,6 +23,11 @@ pub fn positions(regions: Regions<Text>) -> Text {
 
 // Each region's evidence, as in "containing(a0, b1) a2".
 pub fn reasons(regions: Regions<Text>) -> Text { regions.items.map(reason).join(" ") }
+
+// The regions' positions and evidence, in the model's terms.
+pub fn matches_of(regions: Regions<Text>) -> List<Match> {
+  regions.items.map(region => Match { span: region.span(), reason: reason(region) })
+}
 
 fn reason(region: Region<Text>) -> Text {
   match region.evidence {

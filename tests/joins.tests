@@ -30,6 +30,10 @@ test "both gives a wide region once, with the last of the others that it holds" 
   expect reasons(found) == "both(a0, b1)"
 }
 
+test "both gives the last that fits from its first list too" {
+  expect reasons(list("a", [(1, 2), (5, 6)]).both(list("b", [(0, 10)]))) == "both(a1, b0)"
+}
+
 test "either merges the lists, and drops a region that contains one of the other's" {
   found = list("a", [(0, 10), (12, 13), (30, 35)]).either(list("b", [(2, 3), (11, 20), (33, 40)]))
   expect positions(found) == "2..3 12..13 30..35 33..40"

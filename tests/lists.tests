@@ -1,5 +1,5 @@
 import ../regions { Regions, Span, Stretch }
-import ./helpers { list, named, positions, spans_of }
+import ./helpers { list, matches_of, named, positions }
 import ./model
 
 test "stretches are sorted, and keep their payloads" {
@@ -71,16 +71,16 @@ fn forward(drawn: [(Start, Length)]) -> List<(Int, Int)> {
 test "lists are made as the model makes them" (drawn: List<(Start, Length)>) {
   stretches = named("a", forward(drawn))
   spans = stretches.map(stretch => stretch.span())
-  wanted = model.tightest(spans)
+  wanted = model.tightest(model.marked(stretches))
   regions = Regions.tightest(stretches)
-  expect spans_of(regions) == wanted
+  expect matches_of(regions) == wanted
   for region in regions.items {
     first = stretches.first_where(stretch => stretch.span() == region.span())
     expect region.evidence is :marked(kept) and first == kept
   }
 
   if wanted.size == stretches.size {
-    expect spans_of(Regions.of(stretches)) == wanted
+    expect matches_of(Regions.of(stretches)) == wanted
   } else {
     expect Regions.of(stretches) fails :nested(outer, inner)
       and model.nested_pairs(spans).has((outer, inner))

@@ -1,6 +1,20 @@
-// A slow model, written from SPEC.md's words. It tries every pair, and calls nothing of the
-// package's.
-import ../regions { Span }
+// A slow model, written from the words of SPEC.md and NOTES.md. It tries every pair, and calls
+// nothing of the package's.
+import ../regions { Span, Stretch }
+
+// Where a match lies, and all its evidence, as in "containing(a0, b1)".
+pub data Match { span: Span, reason: Text }
+
+pub fn marked(stretches: [Stretch<Text>]) -> List<Match> {
+  stretches.map(stretch => Match {
+    span: Span { start: stretch.start, end: stretch.end },
+    reason: stretch.payload,
+  })
+}
+
+fn paired(operation: Str, a: Match, b: Match, span: Span) -> Match {
+  Match { span, reason: "{operation}({a.reason}, {b.reason})" }
+}
 
 pub fn contains(outer: Span, inner: Span) -> Bool {
   outer.start <= inner.start and inner.end <= outer.end
@@ -18,41 +32,52 @@ pub fn nested_pairs(spans: [Span]) -> List<(Span, Span)> {
   pairs
 }
 
-// Drops repeats, and any match that wholly contains a smaller one, and sorts the rest.
-pub fn tightest(matches: [Span]) -> List<Span> {
-  var kept = List<Span>()
-  for span in matches {
-    if not matches.any(other => other != span and contains(span, other)) { kept.push_unique(span) }
+// Drops any match that wholly contains a smaller one, and sorts the rest. Of several in one place
+// it keeps the first, so each operation lists the evidence that it prefers first.
+pub fn tightest(matches: [Match]) -> List<Match> {
+  var kept = List<Match>()
+  for found in matches {
+    is_loose = matches.any(other => other.span != found.span and contains(found.span, other.span))
+    is_repeat = kept.any(other => other.span == found.span)
+    if not is_loose and not is_repeat { kept.push(found) }
   }
 
-  kept.sorted_by(span => span.start)
+  kept.sorted_by(found => found.span.start)
 }
 
-pub fn containing(outers: [Span], inners: [Span]) -> List<Span> {
-  outers.filter(outer => inners.any(inner => contains(outer, inner)))
+pub fn containing(outers: [Match], inners: [Match]) -> List<Match> {
+  outers.filter_map(outer => {
+    inners
+      .first_where(inner => contains(outer.span, inner.span))
+      .map(inner => paired("containing", outer, inner, outer.span))
+  })
 }
 
-pub fn not_containing(outers: [Span], inners: [Span]) -> List<Span> {
-  outers.filter(outer => inners.all(inner => not contains(outer, inner)))
+pub fn not_containing(outers: [Match], inners: [Match]) -> List<Match> {
+  outers.filter(outer => inners.all(inner => not contains(outer.span, inner.span)))
 }
 
-pub fn inside(inners: [Span], outers: [Span]) -> List<Span> {
-  inners.filter(inner => outers.any(outer => contains(outer, inner)))
+pub fn inside(inners: [Match], outers: [Match]) -> List<Match> {
+  inners.filter_map(inner => {
+    outers
+      .first_where(outer => contains(outer.span, inner.span))
+      .map(outer => paired("inside", inner, outer, inner.span))
+  })
 }
 
-pub fn not_inside(inners: [Span], outers: [Span]) -> List<Span> {
-  inners.filter(inner => outers.all(outer => not contains(outer, inner)))
+pub fn not_inside(inners: [Match], outers: [Match]) -> List<Match> {
+  inners.filter(inner => outers.all(outer => not contains(outer.span, inner.span)))
 }
 
 pub fn comes_before(first: Span, second: Span) -> Bool {
   first.end <= second.start and first != second
 }
 
-pub fn followed_by(firsts: [Span], seconds: [Span]) -> List<Span> {
+pub fn followed_by(firsts: [Match], seconds: [Match]) -> List<Match> {
   tightest(firsts.flat_map(first => {
     seconds
-      .filter(second => comes_before(first, second))
-      .map(second => Span { start: first.start, end: second.end })
+      .filter(second => comes_before(first.span, second.span))
+      .map(second => paired("followed_by", first, second, covering(first.span, second.span)))
   }))
 }
 
@@ -60,8 +85,11 @@ pub fn covering(a: Span, b: Span) -> Span {
   Span { start: min(a.start, b.start), end: max(a.end, b.end) }
 }
 
-pub fn both(lefts: [Span], rights: [Span]) -> List<Span> {
-  tightest(lefts.flat_map(left => rights.map(right => covering(left, right))))
+// The lists are reversed, since the last of each that fits is the evidence.
+pub fn both(lefts: [Match], rights: [Match]) -> List<Match> {
+  tightest(lefts.reversed().flat_map(left => {
+    rights.reversed().map(right => paired("both", left, right, covering(left.span, right.span)))
+  }))
 }
 
-pub fn either(lefts: [Span], rights: [Span]) -> List<Span> { tightest(lefts + rights) }
+pub fn either(lefts: [Match], rights: [Match]) -> List<Match> { tightest(lefts + rights) }

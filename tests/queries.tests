@@ -1,7 +1,7 @@
 // Tests of operations that are composed.
 import ../regions { Region, Regions, Span, Stretch }
-import ./helpers { list, named, positions, spans_of }
-import ./model
+import ./helpers { list, matches_of, named, positions, spans_of }
+import ./model { Match }
 
 fn payloads(region: Region<Text>) -> Text {
   region.stretches().map(stretch => stretch.payload).join(" ")
@@ -52,12 +52,12 @@ test "any query agrees with the model, and its evidence is in place" (
   drawn: [Drawn; 3],
   steps: Steps,
 ) {
-  var given = List<Stretch<Text>>(), results = List<Regions<Text>>(), models = List<List<Span>>()
+  var given = List<Stretch<Text>>(), results = List<Regions<Text>>(), models = List<List<Match>>()
   for at, spans in drawn {
     stretches = named("list{at}.", spans.map(((start, length)) => (Int(start), start + length)))
     given.extend(stretches)
     results.push(Regions.tightest(stretches))
-    models.push(model.tightest(stretches.map(stretch => stretch.span())))
+    models.push(model.tightest(model.marked(stretches)))
   }
 
   for step in steps {
@@ -73,7 +73,7 @@ test "any query agrees with the model, and its evidence is in place" (
       :either => (a.either(b), model.either(x, y))
     }
 
-    expect spans_of(found) == wanted
+    expect matches_of(found) == wanted
     expect found.items.all(
       region => is_in_place(region) and region.stretches().all(stretch => given.has(stretch))
     )
@@ -88,7 +88,8 @@ fn is_in_place(region: Region<Text>) -> Bool {
     :marked(stretch) => return stretch.span() == span
     :containing(a, b) => (a, b, a.span() == span and model.contains(span, b.span()))
     :inside(a, b) => (a, b, a.span() == span and model.contains(b.span(), span))
-    :followed_by(a, b) => (a, b, model.followed_by([a.span()], [b.span()]) == [span])
+    :followed_by(a, b) =>
+      (a, b, model.comes_before(a.span(), b.span()) and model.covering(a.span(), b.span()) == span)
     :both(a, b) => (a, b, model.covering(a.span(), b.span()) == span)
   }
 

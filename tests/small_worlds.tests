@@ -1,6 +1,7 @@
-// Compares each operation with the model, on every pair of lists that fit in a few positions.
+// Compares each operation with the model, evidence and all, on every pair of lists that fit in a
+// few positions.
 import ../regions { Regions }
-import ./helpers { list, spans_of }
+import ./helpers { list, matches_of }
 import ./model
 
 const last_position = 4
@@ -31,32 +32,32 @@ expect all_lists("a").size == 132
 
 test "containing and not containing agree with the model" {
   for_each_pair((a, b) => {
-    expect spans_of(a.containing(b)) == model.containing(spans_of(a), spans_of(b))
-    expect spans_of(a.not_containing(b)) == model.not_containing(spans_of(a), spans_of(b))
+    expect matches_of(a.containing(b)) == model.containing(matches_of(a), matches_of(b))
+    expect matches_of(a.not_containing(b)) == model.not_containing(matches_of(a), matches_of(b))
   })
 }
 
 test "inside and not inside agree with the model" {
   for_each_pair((a, b) => {
-    expect spans_of(a.inside(b)) == model.inside(spans_of(a), spans_of(b))
-    expect spans_of(a.not_inside(b)) == model.not_inside(spans_of(a), spans_of(b))
+    expect matches_of(a.inside(b)) == model.inside(matches_of(a), matches_of(b))
+    expect matches_of(a.not_inside(b)) == model.not_inside(matches_of(a), matches_of(b))
   })
 }
 
 test "followed by agrees with the model" {
   for_each_pair((a, b) => {
-    expect spans_of(a.followed_by(b)) == model.followed_by(spans_of(a), spans_of(b))
+    expect matches_of(a.followed_by(b)) == model.followed_by(matches_of(a), matches_of(b))
   })
 }
 
 test "both agrees with the model" {
   for_each_pair((a, b) => {
-    expect spans_of(a.both(b)) == model.both(spans_of(a), spans_of(b))
+    expect matches_of(a.both(b)) == model.both(matches_of(a), matches_of(b))
   })
 }
 
 test "either agrees with the model" {
   for_each_pair((a, b) => {
-    expect spans_of(a.either(b)) == model.either(spans_of(a), spans_of(b))
+    expect matches_of(a.either(b)) == model.either(matches_of(a), matches_of(b))
   })
 }
