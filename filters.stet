@@ -14,6 +14,13 @@ pub fn Regions.containing(self, inners: Regions<T>) -> Regions<T> {
     has_at(result.items, outer.start, outer.end) == has_within(inners.items, outer.start, outer.end)
   }
 
+  // No inner that comes before the evidence would have done.
+  claim every region in result.items {
+    region.evidence is :containing(_, chosen) and every inner in inners.items {
+      if encloses(region, inner) { chosen.start <= inner.start }
+    }
+  }
+
   found = first_within_each(@items, inners.items)
   var items = List<Region<T>>()
   for at, outer in @items {
@@ -53,6 +60,13 @@ pub fn Regions.inside(self, outers: Regions<T>) -> Regions<T> {
 
   claim every inner in @items {
     has_at(result.items, inner.start, inner.end) == has_around(outers.items, inner.start, inner.end)
+  }
+
+  // No outer that comes before the evidence would have done.
+  claim every region in result.items {
+    region.evidence is :inside(_, chosen) and every outer in outers.items {
+      if encloses(outer, region) { chosen.start <= outer.start }
+    }
   }
 
   found = first_around_each(@items, outers.items)

@@ -59,7 +59,7 @@ pub fn Regions.followed_by(self, seconds: Regions<T>) -> Regions<T> {
 fn Region.precedes(self, other: Region<T>) -> Bool { @end <= other.start and @start < other.end }
 
 // The tightest regions that cover one of these and one of the others, in either order. The two may
-// overlap.
+// overlap. The evidence is the last of each list that fits in the match.
 pub fn Regions.both(self, others: Regions<T>) -> Regions<T> {
   claim every region in result.items {
     region.evidence is :both(left, right) and lists(@items, left) and lists(others.items, right)
@@ -70,6 +70,8 @@ pub fn Regions.both(self, others: Regions<T>) -> Regions<T> {
       has_within(result.items, min(left.start, right.start), max(left.end, right.end))
     }
   }
+
+  claim every region in result.items { has_last_that_fit(region, @items, others.items) }
 
   lefts = @items
   rights = others.items
@@ -117,12 +119,30 @@ pub fn Regions.both(self, others: Regions<T>) -> Regions<T> {
   Regions { items }
 }
 
+// Nothing of either list lies in the region and comes after that list's part of the evidence.
+pub spec fn has_last_that_fit<T: Owned>(
+  region: Region<T>,
+  lefts: [Region<T>],
+  rights: [Region<T>],
+) -> Bool {
+  region.evidence is :both(left, right)
+    and (every other in lefts {
+      if encloses(region, other) { other.start <= left.start }
+    })
+    and every other in rights {
+      if encloses(region, other) { other.start <= right.start }
+    }
+}
+
 // The tightest regions of the two lists, each with the evidence that it had. Of two that lie in the
 // same place, it keeps this list's.
 pub fn Regions.either(self, others: Regions<T>) -> Regions<T> {
   claim every region in result.items { lists(@items, region) or lists(others.items, region) }
   claim every left in @items { has_within(result.items, left.start, left.end) }
   claim every right in others.items { has_within(result.items, right.start, right.end) }
+  claim every region in result.items {
+    if has_at(@items, region.start, region.end) { lists(@items, region) }
+  }
 
   lefts = @items
   rights = others.items
@@ -149,6 +169,15 @@ pub fn Regions.either(self, others: Regions<T>) -> Regions<T> {
     invariant every q in 0..j {
       has_within(items, rights[q].start, rights[q].end)
         or (i < lefts.size and encloses(rights[q], lefts[i]))
+    }
+
+    // No right that's still to come can take the place of a left that's been passed.
+    invariant every p in 0..i {
+      every q in j..rights.size { not is_at(lefts[p], rights[q].start, rights[q].end) }
+    }
+
+    invariant every region in items {
+      if has_at(lefts, region.start, region.end) { lists(lefts, region) }
     }
 
     has_pair = i < lefts.size and j < rights.size
