@@ -100,6 +100,7 @@ pub fn Regions.tightest(take stretches: List<Stretch<T>>) -> Regions<T> fails Pr
   claim fails == has_backward(given)
   claim if fails { fails :backward(span) and names_backward(given, span) }
   claim if succeeds { all_given(result.items, given) }
+  claim if succeeds { all_first_in_place(result.items, given) }
   claim if succeeds {
     every stretch in given { has_within(result.items, stretch.start, stretch.end) }
   }
@@ -115,6 +116,7 @@ pub fn Regions.tightest(take stretches: List<Stretch<T>>) -> Regions<T> fails Pr
     }
 
     invariant every i in 0..at { has_within(items, sorted[i].start, sorted[i].end) }
+    invariant all_first_in_place(items, sorted)
 
     if items.last() is some(last) and last.start == stretch.start and last.end <= stretch.end {
       continue
@@ -239,6 +241,25 @@ pub spec fn all_given<T: Owned>(regions: [Region<T>], stretches: [Stretch<T>]) -
   every region in regions {
     any stretch in stretches { marks(region, stretch) }
   }
+}
+
+// Where several stretches share a region's place, it's the first of them that the region marks.
+pub spec fn all_first_in_place<T: Owned>(regions: [Region<T>], stretches: [Stretch<T>]) -> Bool {
+  every region in regions {
+    every at, stretch in stretches {
+      if is_at(region, stretch.start, stretch.end) and is_first_in_place(stretches, at) {
+        marks(region, stretch)
+      }
+    }
+  }
+}
+
+pub spec fn is_first_in_place<T: Owned>(stretches: [Stretch<T>], at: Int) -> Bool {
+  0 <= at < stretches.size and every i in 0..at { not share_place(stretches[i], stretches[at]) }
+}
+
+pub spec fn share_place<T: Owned>(one: Stretch<T>, other: Stretch<T>) -> Bool {
+  one.start == other.start and one.end == other.end
 }
 
 pub spec fn has_backward<T: Owned>(stretches: [Stretch<T>]) -> Bool {
