@@ -4,6 +4,7 @@ part of regions
 
 // The regions that wholly contain one of the inners. The evidence is the first that each contains.
 pub fn Regions.containing(self, inners: Regions<T>) -> Regions<T> {
+  claim terminates
   claim every region in result.items {
     region.evidence is :containing(outer, inner)
       and lists(@items, outer)
@@ -44,6 +45,7 @@ pub fn Regions.containing(self, inners: Regions<T>) -> Regions<T> {
 
 // The regions that `containing` leaves out, each with the evidence that it had.
 pub fn Regions.not_containing(self, inners: Regions<T>) -> Regions<T> {
+  claim terminates
   claim every region in result.items { lists(@items, region) }
   claim every outer in @items {
     has_at(result.items, outer.start, outer.end) != has_within(inners.items, outer.start, outer.end)
@@ -54,6 +56,7 @@ pub fn Regions.not_containing(self, inners: Regions<T>) -> Regions<T> {
 
 // The regions that lie wholly inside one of the outers. The evidence is the first that holds each.
 pub fn Regions.inside(self, outers: Regions<T>) -> Regions<T> {
+  claim terminates
   claim every region in result.items {
     region.evidence is :inside(inner, outer) and lists(@items, inner) and lists(outers.items, outer)
   }
@@ -92,6 +95,7 @@ pub fn Regions.inside(self, outers: Regions<T>) -> Regions<T> {
 
 // The regions that `inside` leaves out, each with the evidence that it had.
 pub fn Regions.not_inside(self, outers: Regions<T>) -> Regions<T> {
+  claim terminates
   claim every region in result.items { lists(@items, region) }
   claim every inner in @items {
     has_at(result.items, inner.start, inner.end) != has_around(outers.items, inner.start, inner.end)

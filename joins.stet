@@ -5,6 +5,7 @@ part of regions
 // The tightest regions that run from one of these to one of the seconds that comes after it. The
 // two may touch, but not overlap.
 pub fn Regions.followed_by(self, seconds: Regions<T>) -> Regions<T> {
+  claim terminates
   claim every region in result.items {
     region.evidence is :followed_by(first, second)
       and lists(@items, first)
@@ -61,6 +62,7 @@ fn Region.precedes(self, other: Region<T>) -> Bool { @end <= other.start and @st
 // The tightest regions that cover one of these and one of the others, in either order. The two may
 // overlap. The evidence is the last of each list that fits in the match.
 pub fn Regions.both(self, others: Regions<T>) -> Regions<T> {
+  claim terminates
   claim every region in result.items {
     region.evidence is :both(left, right) and lists(@items, left) and lists(others.items, right)
   }
@@ -137,6 +139,7 @@ pub spec fn has_last_that_fit<T: Owned>(
 // The tightest regions of the two lists, each with the evidence that it had. Of two that lie in the
 // same place, it keeps this list's.
 pub fn Regions.either(self, others: Regions<T>) -> Regions<T> {
+  claim terminates
   claim every region in result.items { lists(@items, region) or lists(others.items, region) }
   claim every left in @items { has_within(result.items, left.start, left.end) }
   claim every right in others.items { has_within(result.items, right.start, right.end) }

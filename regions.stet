@@ -7,7 +7,7 @@ pub module
 
 part filters, joins
 
-must only panic explicitly
+must not panic
 
 // The positions from start up to, but not including, end, with a payload of the caller's own.
 pub data Stretch<T: Owned> { start: Int, end: Int, payload: T }
@@ -57,6 +57,7 @@ Problem is Shown {
 pub fn Regions.of(take stretches: List<Stretch<T>>) -> Regions<T> fails Problem {
   spec given = old stretches
 
+  claim terminates
   claim fails == (has_backward(given) or has_nesting(given))
   claim if has_backward(given) { fails :backward(_) }
   claim if fails :backward(span) { names_backward(given, span) }
@@ -97,6 +98,7 @@ pub fn Regions.of(take stretches: List<Stretch<T>>) -> Regions<T> fails Problem 
 pub fn Regions.tightest(take stretches: List<Stretch<T>>) -> Regions<T> fails Problem {
   spec given = old stretches
 
+  claim terminates
   claim fails == has_backward(given)
   claim if fails { fails :backward(span) and names_backward(given, span) }
   claim if succeeds { all_given(result.items, given) }
@@ -157,6 +159,7 @@ fn mark<T: Owned>(take stretch: Stretch<T>) -> Region<T> {
 // Copies of the original stretches that produced this match, in the order that the query names
 // their lists. One that played two parts is given twice.
 pub fn Region.stretches<T: Owned + Copy>(self) -> List<Stretch<T>> {
+  claim terminates
   claim identical(result, leaves(self))
 
   // A query that's built in a loop can be too deep to recurse over.
