@@ -13,6 +13,7 @@
 5. No match is missed: one is left out only if it contains a match that's in the result.
 6. Only the tightest matches are given: no smaller match lies within one.
 7. A refusal names stretches that I gave, and they have the fault that it says they have.
+8. Every call ends without a panic, and an operation's work is in proportion to the sizes of its inputs.
 
 ## Other rules
 - A region contains one that shares its start, its end or both.
