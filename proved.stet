@@ -1,5 +1,5 @@
 // Laws about several calls. This file is only here for its proofs, and users can't import it.
-import ./regions { Region, Regions, encloses, has_at, in_order }
+import ./regions { Region, Regions, Stretch, all_given, encloses, has_at, in_order }
 
 // Each region of the whole is in exactly one part, and the parts have no others.
 pub spec fn splits(whole: [Region<Int>], one: [Region<Int>], other: [Region<Int>]) -> Bool {
@@ -30,6 +30,12 @@ pub proof fn sorted_and_never_nested(list: Regions<Int>) {
 pub spec fn none_is_looser(found: [Region<Int>], start: Int, end: Int) -> Bool {
   every region in found {
     if region.start <= start and end <= region.end { region.start == start and region.end == end }
+  }
+}
+
+pub proof fn tightest_keeps_no_outer(stretches: List<Stretch<Int>>) {
+  claim if Regions.tightest(stretches) returns kept {
+    every stretch in stretches { none_is_looser(kept.items, stretch.start, stretch.end) }
   }
 }
 
@@ -64,5 +70,28 @@ pub proof fn finds_exactly_her_quotations(
           in_order(first, second) and encloses(quotation, first) and encloses(quotation, second)
         }
       }
+  }
+}
+
+// She is never shown a stretch that she didn't mark, one from the wrong list, or mentions that are
+// out of order or outside the quotation. Both `of` and `tightest` make lists that are `all_given`.
+pub proof fn shows_only_her_own_stretches(
+  quotations: Regions<Int>,
+  firsts: Regions<Int>,
+  seconds: Regions<Int>,
+  her_quotations: [Stretch<Int>],
+  her_firsts: [Stretch<Int>],
+  her_seconds: [Stretch<Int>],
+) {
+  require all_given(quotations.items, her_quotations)
+  require all_given(firsts.items, her_firsts), all_given(seconds.items, her_seconds)
+
+  claim every found in quotations.containing(firsts.followed_by(seconds)).items {
+    found.stretches() is [quotation, first, second]
+      and her_quotations.has(quotation)
+      and her_firsts.has(first)
+      and her_seconds.has(second)
+      and found.span() == quotation.span()
+      and quotation.start <= first.start <= first.end <= second.start <= second.end <= quotation.end
   }
 }
