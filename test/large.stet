@@ -34,6 +34,8 @@ fn main() {
   shuffled = one_per_block(0, 8)
   quotations = timed("of", count, () => Regions.of(shuffled))
   _ = timed("tightest", count, () => Regions.tightest(shuffled))
+  nested = shuffled + one_per_block(1, 1)
+  _ = timed("tightest, nested", count, () => Regions.tightest(nested))
   whales = Regions.of(one_per_block(1, 1))
   seas = Regions.of(one_per_block(5, 1))
 
