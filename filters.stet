@@ -31,10 +31,6 @@ pub fn Regions.containing(self, inners: Regions<T>) -> Regions<T> {
       }
     }
 
-    invariant every i in 0..at {
-      has_at(items, @items[i].start, @items[i].end) == (found[i] is not none)
-    }
-
     if found[at] is some(index) {
       items.push(Region { ..outer, evidence: Frozen.of(:containing(outer, inners.items[index])) })
     }
@@ -79,10 +75,6 @@ pub fn Regions.inside(self, outers: Regions<T>) -> Regions<T> {
       every i in at..@items.size {
         region.start < @items[i].start and region.end < @items[i].end
       }
-    }
-
-    invariant every i in 0..at {
-      has_at(items, @items[i].start, @items[i].end) == (found[i] is not none)
     }
 
     if found[at] is some(index) {

@@ -20,7 +20,6 @@ pub fn Regions.followed_by(self, seconds: Regions<T>) -> Regions<T> {
 
   var items = List<Region<T>>(), next = 0
   for at, first in @items {
-    invariant is_rising(items) and 0 <= next <= seconds.items.size
     invariant every j in 0..next {
       every i in at..@items.size { not in_order(@items[i], seconds.items[j]) }
     }

@@ -89,6 +89,7 @@ pub fn Regions.of(take stretches: List<Stretch<T>>) -> Regions<T> fails Problem 
     }
   }
 
+  // So testing each stretch against its neighbor was enough.
   prove not has_nesting(stretches)
   var items = List<Region<T>>()
   for stretch in take stretches { items.push(mark(stretch)) }
