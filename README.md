@@ -61,8 +61,17 @@ A list's `items` are its regions, in order. Each has a `start`, an `end` and its
 - Containing and not containing split a list exactly in two, as do inside and not inside, and each region goes to the right side.
 - The evidence for each match lies where the operation says it must, and is made of its inputs' regions, unchanged. `stretches()` gives exactly the original stretches in that evidence.
 - Followed by, both and either miss nothing, and give only the tightest: each possible match contains a result, and no result contains a smaller possible match.
-- The query above finds exactly the quotations in which one topic follows the other.
-- `of` fails exactly when a stretch is backward, nested or repeated, and otherwise keeps every stretch. `tightest` fails only for a backward one, and drops only those that contain one that it keeps.
-- No index or sum in the package goes out of range.
+- The query above finds exactly the quotations in which one topic follows the other. Each comes with three of your own stretches: the quotation, and a mention of each topic, in order and inside it.
+- When several regions could be the evidence, `containing` and `inside` give the first, and `both` gives the last of each list that fits. Of two in the same place, `a.either(b)` keeps a's, and `tightest` keeps the one that you gave first.
+- `of` fails exactly when a stretch is backward, nested or repeated, and otherwise keeps every stretch. `tightest` fails only for a backward one, and drops only those that contain one that it keeps. It keeps none that contains a smaller one.
+- A failure names stretches that you gave, and they really are backward or nested, as it says. A backward one is reported ahead of any nesting.
+- Making a list, each operation and `stretches()` always end, and never panic unless memory runs out.
+- Each of the seven operations takes at most two steps for each region of its inputs. A step is Stet's unit of work, roughly one pass of a loop.
 
-The proofs are checked with Int payloads, and the code never looks at a payload. Only tests cover which evidence is chosen when several would do, and which stretches a failure names. The tests also compare each operation with a slow model, on every pair of lists that fit in 0..4 and on generated queries. The speed is only measured, by test/large.stet.
+### Where the proofs stop
+- They're checked with Int payloads, and the code never looks at a payload. They assume the claims of Stet's own library, such as that its sort is stable.
+- The wording of a failure's message, and of a printed span, is only tested.
+- Real time is only measured, by test/large.stet, on a million stretches. No limit is proved on memory, or on the work of `of`, `tightest` and `stretches()`.
+- The claims have their own definitions of "contains" and "follows". Tests check that those mean what this page says, by examples and by comparing each operation's positions and evidence with a slow model, on every pair of lists that fit in 0..4 and on generated queries.
+
+`stet prove` lists some loop invariants as "Not proved, since this program doesn't build their code". Nothing above rests on an unproved one. That line comes from its passes over demo/main.stet and test/large.stet, which each skip the functions that they don't call. The same run then proves those invariants with the rest of the package, and fails if it can't. `stet prove proved.stet` proves just the package, and prints no such line.
