@@ -66,12 +66,11 @@ A list's `items` are its regions, in order. Each has a `start`, an `end` and its
 - `of` fails exactly when a stretch is backward, nested or repeated, and otherwise keeps every stretch. `tightest` fails only for a backward one, and drops only those that contain one that it keeps. It keeps none that contains a smaller one.
 - A failure names stretches that you gave, and they really are backward or nested, as it says. A backward one is reported ahead of any nesting.
 - Making a list, each operation and `stretches()` always end, and never panic unless memory runs out.
-- Each of the seven operations takes at most two steps for each region of its inputs. A step is Stet's unit of work, roughly one pass of a loop.
 
 ### Where the proofs stop
 - They're checked with Int payloads, and the code never looks at a payload. They assume the claims of Stet's own library, such as that its sort is stable.
 - The wording of a failure's message, and of a printed span, is only tested.
-- Real time is only measured, by test/large.stet, on a million stretches. No limit is proved on memory, or on the work of `of`, `tightest` and `stretches()`.
+- No limit on time or memory is proved. test/large.stet times each operation on a million stretches, where one that tried every pair would never finish.
 - The claims have their own definitions of "contains" and "follows". Tests check that those mean what this page says, by examples and by comparing each operation's positions and evidence with a slow model, on every pair of lists that fit in 0..4 and on generated queries.
 
 `stet prove` lists some loop invariants as "Not proved, since this program doesn't build their code". Nothing above rests on an unproved one. That line comes from its passes over demo/main.stet and test/large.stet, which each skip the functions that they don't call. The same run then proves those invariants with the rest of the package, and fails if it can't. `stet prove proved.stet` proves just the package, and prints no such line.

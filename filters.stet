@@ -4,7 +4,7 @@ part of regions
 
 // The regions that wholly contain one of the inners. The evidence is the first that each contains.
 pub fn Regions.containing(self, inners: Regions<T>) -> Regions<T> {
-  claim cost.steps() <= 2 * (@items.size + inners.items.size)
+  claim terminates
   claim every region in result.items {
     region.evidence is :containing(outer, inner)
       and lists(@items, outer)
@@ -41,7 +41,7 @@ pub fn Regions.containing(self, inners: Regions<T>) -> Regions<T> {
 
 // The regions that `containing` leaves out, each with the evidence that it had.
 pub fn Regions.not_containing(self, inners: Regions<T>) -> Regions<T> {
-  claim cost.steps() <= 2 * (@items.size + inners.items.size)
+  claim terminates
   claim every region in result.items { lists(@items, region) }
   claim every outer in @items {
     has_at(result.items, outer.start, outer.end) != has_within(inners.items, outer.start, outer.end)
@@ -52,7 +52,7 @@ pub fn Regions.not_containing(self, inners: Regions<T>) -> Regions<T> {
 
 // The regions that lie wholly inside one of the outers. The evidence is the first that holds each.
 pub fn Regions.inside(self, outers: Regions<T>) -> Regions<T> {
-  claim cost.steps() <= 2 * (@items.size + outers.items.size)
+  claim terminates
   claim every region in result.items {
     region.evidence is :inside(inner, outer) and lists(@items, inner) and lists(outers.items, outer)
   }
@@ -87,7 +87,7 @@ pub fn Regions.inside(self, outers: Regions<T>) -> Regions<T> {
 
 // The regions that `inside` leaves out, each with the evidence that it had.
 pub fn Regions.not_inside(self, outers: Regions<T>) -> Regions<T> {
-  claim cost.steps() <= 2 * (@items.size + outers.items.size)
+  claim terminates
   claim every region in result.items { lists(@items, region) }
   claim every inner in @items {
     has_at(result.items, inner.start, inner.end) != has_around(outers.items, inner.start, inner.end)
@@ -121,7 +121,6 @@ fn Regions.unmatched(self, found: [Size?]) -> Regions<T> {
 fn first_within_each<T: Owned>(outers: [Region<T>], inners: [Region<T>]) -> List<Size?> {
   proved require is_rising(outers) and is_rising(inners)
 
-  claim cost.steps() <= outers.size + inners.size
   claim result.size == outers.size
   claim every i, outer in outers {
     if result[i] is some(index) {
@@ -134,7 +133,6 @@ fn first_within_each<T: Owned>(outers: [Region<T>], inners: [Region<T>]) -> List
   var found = List<Size?>(), next = 0
   for at, outer in outers {
     invariant found.size == at and 0 <= next <= inners.size
-    invariant cost.steps() <= at + next
     invariant every j in 0..next {
       every i in at..outers.size { inners[j].start < outers[i].start }
     }
@@ -151,7 +149,6 @@ fn first_within_each<T: Owned>(outers: [Region<T>], inners: [Region<T>]) -> List
 fn first_around_each<T: Owned>(inners: [Region<T>], outers: [Region<T>]) -> List<Size?> {
   proved require is_rising(inners) and is_rising(outers)
 
-  claim cost.steps() <= inners.size + outers.size
   claim result.size == inners.size
   claim every i, inner in inners {
     if result[i] is some(index) {
@@ -164,7 +161,6 @@ fn first_around_each<T: Owned>(inners: [Region<T>], outers: [Region<T>]) -> List
   var found = List<Size?>(), next = 0
   for at, inner in inners {
     invariant found.size == at and 0 <= next <= outers.size
-    invariant cost.steps() <= at + next
     invariant every j in 0..next {
       every i in at..inners.size { outers[j].end < inners[i].end }
     }

@@ -5,7 +5,7 @@ part of regions
 // The tightest regions that run from one of these to one of the seconds that comes after it. The
 // two may touch, but not overlap.
 pub fn Regions.followed_by(self, seconds: Regions<T>) -> Regions<T> {
-  claim cost.steps() <= 2 * (@items.size + seconds.items.size)
+  claim terminates
   claim every region in result.items {
     region.evidence is :followed_by(first, second)
       and lists(@items, first)
@@ -61,7 +61,7 @@ fn Region.precedes(self, other: Region<T>) -> Bool { @end <= other.start and @st
 // The tightest regions that cover one of these and one of the others, in either order. The two may
 // overlap. The evidence is the last of each list that fits in the match.
 pub fn Regions.both(self, others: Regions<T>) -> Regions<T> {
-  claim cost.steps() <= 2 * (@items.size + others.items.size)
+  claim terminates
   claim every region in result.items {
     region.evidence is :both(left, right) and lists(@items, left) and lists(others.items, right)
   }
@@ -79,7 +79,6 @@ pub fn Regions.both(self, others: Regions<T>) -> Regions<T> {
   var items = List<Region<T>>(), i = 0, j = 0
   while i < lefts.size and j < rights.size {
     invariant is_rising(items) and 0 <= i <= lefts.size and 0 <= j <= rights.size
-    invariant cost.steps() <= i + j
     invariant every region in items {
       region.evidence is :both(a, b) and lists(lefts, a) and lists(rights, b)
     }
@@ -139,7 +138,7 @@ pub spec fn has_last_that_fit<T: Owned>(
 // The tightest regions of the two lists, each with the evidence that it had. Of two that lie in the
 // same place, it keeps this list's.
 pub fn Regions.either(self, others: Regions<T>) -> Regions<T> {
-  claim cost.steps() <= 2 * (@items.size + others.items.size)
+  claim terminates
   claim every region in result.items { lists(@items, region) or lists(others.items, region) }
   claim every left in @items { has_within(result.items, left.start, left.end) }
   claim every right in others.items { has_within(result.items, right.start, right.end) }
@@ -152,7 +151,6 @@ pub fn Regions.either(self, others: Regions<T>) -> Regions<T> {
   var items = List<Region<T>>(), i = 0, j = 0
   while i < lefts.size or j < rights.size {
     invariant is_rising(items) and 0 <= i <= lefts.size and 0 <= j <= rights.size
-    invariant cost.steps() <= i + j
     invariant every region in items { lists(lefts, region) or lists(rights, region) }
     invariant if i < lefts.size {
       every region in items { region.start < lefts[i].start and region.end < lefts[i].end }

@@ -7,8 +7,6 @@ pub module
 
 part filters, joins
 
-import cost
-
 must not panic
 
 // The positions from start up to, but not including, end, with a payload of the caller's own.
