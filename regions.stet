@@ -81,6 +81,7 @@ pub fn Regions.of(take stretches: List<Stretch<T>>) -> Regions<T> fails Problem 
     if later.start == earlier.start { fail Problem.nested(later.span(), earlier.span()) }
   }
 
+  // Starts and ends rise from each stretch to the next, and so between any two.
   prove every j in 0..stretches.size {
     every i in 0..j {
       stretches[i].start < stretches[j].start and stretches[i].end < stretches[j].end
