@@ -70,7 +70,7 @@ A list's `items` are its regions, in order. Each has a `start`, an `end` and its
 ### Where the proofs stop
 - They're checked with Int payloads, and the code never looks at a payload. They assume the claims of Stet's own library, such as that its sort is stable.
 - The wording of a failure's message, and of a printed span, is only tested.
-- No limit on time or memory is proved. test/large.stet times each operation on a million stretches, where one that tried every pair would never finish.
+- No limit on time or memory is proved. test/large.stet times each call on a million stretches. test/shapes.stet runs each operation on long lists that match, miss, overlap and run out, and fails if one exceeds a limit on CPU time.
 - The claims have their own definitions of "contains" and "follows". Tests check that those mean what this page says, by examples and by comparing each operation's positions and evidence with a slow model, on every pair of lists that fit in 0..4 and on generated queries.
 
 `stet prove` lists some loop invariants as "Not proved, since this program doesn't build their code". Nothing above rests on an unproved one. That line comes from its passes over demo/main.stet and test/large.stet, which each skip the functions that they don't call. The same run then proves those invariants with the rest of the package, and fails if it can't. `stet prove proved.stet` proves just the package, and prints no such line.
