@@ -1,6 +1,10 @@
 # Notes
 
 ## Open questions
+- **Should empty stretches be allowed?** SPEC.md doesn't say. Here they are, so that page breaks give pages, but `followed_by` can mislead where two of them meet:
+  - With just two events, at `0..0` and `40..40`, `events.followed_by(events).followed_by(events)` finds three in a row. The match `0..40` is followed by its own last event, just as a page is by its page break.
+  - With a at `0..5`, and b and c at `5..5`, `a.followed_by(c)` matches, but `a.either(b).followed_by(c)` doesn't.
+  - Refusing empty stretches would rule out both. So would saying that regions that touch don't follow each other. Each changes answers that are right today.
 - **May the stretches of one input list nest,** as a quotation within a quotation does? SPEC.md doesn't say. Containing and not containing can't split such a list in two without a result that nests. So `Regions.of` refuses it and names the pair, and `Regions.tightest` drops the outer stretch for a caller who asks for that. Stretches may overlap.
 - **Is a stretch's end part of it?** Here it isn't, as in a slice. So `0..5` is followed by `5..9`.
 - **What if two matches cover the same positions?** Each contains the other, so only one is kept.
@@ -18,7 +22,7 @@
 ## Other rules
 - A region contains one that shares its start, its end or both.
 - An empty stretch on a boundary, such as `10..10`, is inside the regions on both sides of it.
-- No region follows itself, even an empty one. So page breaks that are followed by page breaks give the pages.
+- An empty region doesn't follow itself, or another empty one in the same place. So page breaks that are followed by page breaks give the pages. It does follow a longer region that ends there, and comes before one that starts there.
 - The two parts of `both` may overlap, or be the same stretch. `stretches()` gives a stretch once for each part that it played.
 - If several regions could be the evidence, `containing` and `inside` give the first, and `both` gives the last of each list that fits in the match.
 - Of two regions in the same place, `a.either(b)` keeps a's.

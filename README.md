@@ -56,6 +56,9 @@ Each returns another list, and takes time in proportion to the sizes of its two 
 
 A list's `items` are its regions, in order. Each has a `start`, an `end` and its `evidence`, which is a tree of the regions that matched, with `:marked(stretch)` at its leaves. `region.stretches()` lists those leaves, in the order that the query names their lists. The evidence is one reason for the match, and not every reason: to get all the mentions in quotations, ask for `mentions.inside(quotations)`.
 
+### Empty stretches
+Give each event a length, as in `t..t + 1`, if you'll ask what order they came in. Two empty stretches in one place don't follow each other, but an empty one does follow a match that ends with it. So `events.followed_by(events).followed_by(events)` can count an empty event twice. And if b and c both have empty stretches, `a.either(b).followed_by(c)` can miss what `a.followed_by(c)` finds.
+
 ## What's proved
 - Every list is sorted, and none of its regions contains another.
 - Containing and not containing split a list exactly in two, as do inside and not inside, and each region goes to the right side.

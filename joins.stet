@@ -3,7 +3,7 @@
 part of regions
 
 // The tightest regions that run from one of these to one of the seconds that comes after it. The
-// two may touch, but not overlap.
+// two may touch, unless both are empty, but not overlap.
 pub fn Regions.followed_by(self, seconds: Regions<T>) -> Regions<T> {
   claim terminates
   claim every region in result.items {
