@@ -65,12 +65,15 @@ Give each event a length, as in `t..t + 1`, if you'll ask what order they came i
 - The evidence for each match lies where the operation says it must, and is made of its inputs' regions, unchanged. `stretches()` gives exactly the original stretches in that evidence.
 - Followed by, both and either miss nothing, and give only the tightest: each possible match contains a result, and no result contains a smaller possible match.
 - The query above finds exactly the quotations in which one topic follows the other. Each comes with three of your own stretches: the quotation, and a mention of each topic, in order and inside it.
+- A query for the quotations that have three topics in order finds exactly those, however you group it, if the middle topic has no empty stretch.
+- Widening a to `a.either(b)`, on one side of `followed_by`, loses a match only to a tighter one, unless b and the other side both have empty stretches.
 - When several regions could be the evidence, `containing` and `inside` give the first, and `both` gives the last of each list that fits. Of two in the same place, `a.either(b)` keeps a's, and `tightest` keeps the one that you gave first.
 - `of` fails exactly when a stretch is backward, nested or repeated, and otherwise keeps every stretch. `tightest` fails only for a backward one, and drops only those that contain one that it keeps. It keeps none that contains a smaller one.
 - A failure names stretches that you gave, and they really are backward or nested, as it says. A backward one is reported ahead of any nesting.
 - Making a list, each operation and `stretches()` always end, and never panic unless memory runs out.
 
 ### Where the proofs stop
+- They say what each operation does with the two lists that it's given. What a longer query means is proved only for those named above.
 - They're checked with Int payloads, and the code never looks at a payload. They assume the claims of Stet's own library, such as that its sort is stable.
 - The wording of a failure's message, and of a printed span, is only tested.
 - No limit on time or memory is proved. test/large.stet times each call on a million stretches. test/shapes.stet runs each operation on long lists that match, miss, overlap and run out, and fails if one exceeds a limit on CPU time.

@@ -1,5 +1,5 @@
 // Laws about several calls. This file is only here for its proofs, and users can't import it.
-import ./regions { Region, Regions, Stretch, all_given, encloses, has_at, in_order }
+import ./regions { Region, Regions, Stretch, all_given, encloses, has_at, has_within, in_order }
 
 // Each region of the whole is in exactly one part, and the parts have no others.
 pub spec fn splits(whole: [Region<Int>], one: [Region<Int>], other: [Region<Int>]) -> Bool {
@@ -94,4 +94,63 @@ pub proof fn shows_only_her_own_stretches(
       and found.span() == quotation.span()
       and quotation.start <= first.start <= first.end <= second.start <= second.end <= quotation.end
   }
+}
+
+pub spec fn none_is_empty(list: Regions<Int>) -> Bool {
+  every region in list.items { region.start < region.end }
+}
+
+// One region of each list lies in the quotation, and each comes after the one before.
+pub spec fn holds_three_in_order(
+  quotation: Region<Int>,
+  a: Regions<Int>,
+  b: Regions<Int>,
+  c: Regions<Int>,
+) -> Bool {
+  any x in a.items {
+    any y in b.items {
+      any z in c.items {
+        in_order(x, y) and in_order(y, z) and encloses(quotation, x) and encloses(quotation, z)
+      }
+    }
+  }
+}
+
+// A chain of three topics is exact, however it's grouped. An empty middle could be counted twice.
+pub proof fn finds_exactly_three_in_order(
+  quotations: Regions<Int>,
+  a: Regions<Int>,
+  b: Regions<Int>,
+  c: Regions<Int>,
+) {
+  require none_is_empty(b)
+
+  claim every quotation in quotations.items {
+    has_at(
+      quotations.containing(a.followed_by(b).followed_by(c)).items,
+      quotation.start,
+      quotation.end,
+    ) == holds_three_in_order(quotation, a, b, c)
+  }
+
+  claim every quotation in quotations.items {
+    has_at(
+      quotations.containing(a.followed_by(b.followed_by(c))).items,
+      quotation.start,
+      quotation.end,
+    ) == holds_three_in_order(quotation, a, b, c)
+  }
+}
+
+// Each of the narrow query's matches is one of the wide query's, or contains one.
+pub spec fn loses_none(wide: Regions<Int>, narrow: Regions<Int>) -> Bool {
+  every region in narrow.items { has_within(wide.items, region.start, region.end) }
+}
+
+// Adding another word for a topic, on either side of `followed_by`, never costs her a match.
+pub proof fn widening_loses_no_match(a: Regions<Int>, b: Regions<Int>, c: Regions<Int>) {
+  require none_is_empty(b) or none_is_empty(c)
+
+  claim loses_none(a.either(b).followed_by(c), a.followed_by(c))
+  claim loses_none(c.followed_by(a.either(b)), c.followed_by(a))
 }
