@@ -5,6 +5,7 @@
   - With just two events, at `0..0` and `40..40`, `events.followed_by(events).followed_by(events)` finds three in a row. The match `0..40` is followed by its own last event, just as a page is by its page break.
   - With a at `0..5`, and b and c at `5..5`, `a.followed_by(c)` matches, but `a.either(b).followed_by(c)` doesn't.
   - Refusing empty stretches would rule out both. So would saying that regions that touch don't follow each other. Each changes answers that are right today.
+- **Should `stretches()` give a stretch only once?** Here it gives one for each part that the stretch played, so a caller can tell the parts by their positions in the list. But the list doubles with each step that uses the last result twice, and some 30 such steps run out of memory. Giving each once would bound it by the input, and would need an identity for each stretch and match.
 - **May the stretches of one input list nest,** as a quotation within a quotation does? SPEC.md doesn't say. Containing and not containing can't split such a list in two without a result that nests. So `Regions.of` refuses it and names the pair, and `Regions.tightest` drops the outer stretch for a caller who asks for that. Stretches may overlap.
 - **Is a stretch's end part of it?** Here it isn't, as in a slice. So `0..5` is followed by `5..9`.
 - **What if two matches cover the same positions?** Each contains the other, so only one is kept.

@@ -59,9 +59,12 @@ A list's `items` are its regions, in order. Each has a `start`, an `end` and its
 ### Empty stretches
 Give each event a length, as in `t..t + 1`, if you'll ask what order they came in. Two empty stretches in one place don't follow each other, but an empty one does follow a match that ends with it. So `events.followed_by(events).followed_by(events)` can count an empty event twice. And if b and c both have empty stretches, `a.either(b).followed_by(c)` can miss what `a.followed_by(c)` finds.
 
+### Queries that are built in a loop
+`stretches()` gives a stretch once for each part that it played. If each step uses the last result twice, as `found = found.inside(chapters.containing(found))` does, that list doubles each time, and 25 steps take gigabytes. The operations stay cheap, since they share their evidence. To filter a list without adding to its evidence, negate twice: `a.not_inside(a.not_inside(b))`, or the same with `not_containing`.
+
 ## What's proved
 - Every list is sorted, and none of its regions contains another.
-- Containing and not containing split a list exactly in two, as do inside and not inside, and each region goes to the right side.
+- Containing and not containing split a list exactly in two, as do inside and not inside, and each region goes to the right side. Negating twice keeps the same places as `containing` or `inside` does.
 - The evidence for each match lies where the operation says it must, and is made of its inputs' regions, unchanged. `stretches()` gives exactly the original stretches in that evidence.
 - Followed by, both and either miss nothing, and give only the tightest: each possible match contains a result, and no result contains a smaller possible match.
 - The query above finds exactly the quotations in which one topic follows the other. Each comes with three of your own stretches: the quotation, and a mention of each topic, in order and inside it.

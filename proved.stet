@@ -18,6 +18,19 @@ pub proof fn inside_splits(a: Regions<Int>, b: Regions<Int>) {
   claim splits(a.items, a.inside(b).items, a.not_inside(b).items)
 }
 
+// Negating twice keeps the same places as the plain filter does.
+pub proof fn negating_twice_filters(a: Regions<Int>, b: Regions<Int>) {
+  claim every region in a.items {
+    has_at(a.not_containing(a.not_containing(b)).items, region.start, region.end)
+      == has_at(a.containing(b).items, region.start, region.end)
+  }
+
+  claim every region in a.items {
+    has_at(a.not_inside(a.not_inside(b)).items, region.start, region.end)
+      == has_at(a.inside(b).items, region.start, region.end)
+  }
+}
+
 // Every operation returns a Regions, so this covers every result.
 pub proof fn sorted_and_never_nested(list: Regions<Int>) {
   claim every i in 1..list.items.size { list.items[i - 1].start < list.items[i].start }

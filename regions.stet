@@ -159,7 +159,8 @@ fn mark<T: Owned>(take stretch: Stretch<T>) -> Region<T> {
 }
 
 // Copies of the original stretches that produced this match, in the order that the query names
-// their lists. One that played two parts is given twice.
+// their lists. One that played two parts is given twice, so the list doubles with each step of a
+// query that uses the last step's result twice.
 pub fn Region.stretches<T: Owned + Copy>(self) -> List<Stretch<T>> {
   claim terminates
   claim identical(result, leaves(self))

@@ -24,6 +24,28 @@ test "a stretch that plays two parts is given twice" {
   expect payloads(words.both(words).items[0]) == "a0 a0"
 }
 
+// The chapter, if the topic follows one of the mentions in it. Its evidence includes that mention.
+fn chapter_with_topic_after(mentions: Regions<Text>) -> Regions<Text> {
+  list("chapter", [(0, 100)]).containing(mentions.followed_by(list("topic", [(5, 6)])))
+}
+
+test "each step that uses the last result twice doubles the stretches" {
+  var found = list("a", [(0, 1), (200, 201)])
+  for _ in 0..10 { found = found.inside(chapter_with_topic_after(found)) }
+  expect positions(found) == "0..1"
+  expect found.items[0].stretches().count(stretch => stretch.payload == "a0") == 1024
+}
+
+test "negating twice narrows a list without adding to its evidence" {
+  var found = list("a", [(0, 1), (200, 201)])
+  for _ in 0..100 {
+    found = found.not_inside(found.not_inside(chapter_with_topic_after(found)))
+  }
+
+  expect positions(found) == "0..1"
+  expect payloads(found.items[0]) == "a0"
+}
+
 test "a query may be very deep" {
   words = list("a", [(0, 1)])
   var found = words
