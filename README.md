@@ -39,7 +39,7 @@ A stretch runs from `start` up to, but not including, `end`. Its payload is of a
 | `Regions.of(stretches)` | It fails with `:nested(outer, inner)`. |
 | `Regions.tightest(stretches)` | It drops the outer one, or the later of two in the same place. |
 
-To search things that nest, such as quotations within quotations, make a list for each depth.
+To search things that nest, such as quotations within quotations, make a list for each depth, run the query on each, and merge the results with `either`. If you merge the lists first, or use `tightest`, you lose an outer quotation even when it's the only one that matches.
 
 ## Operations
 Each returns another list, and takes time in proportion to the sizes of its two inputs: well under a second for a million stretches each.
