@@ -82,4 +82,4 @@ Give each event a length, as in `t..t + 1`, if you'll ask what order they came i
 - No limit on time or memory is proved. test/large.stet times each call on a million stretches. test/shapes.stet runs each operation on long lists that match, miss, overlap and run out, and fails if one exceeds a limit on CPU time.
 - The claims have their own definitions of "contains" and "follows". Tests check that those mean what this page says, by examples and by comparing each operation's positions and evidence with a slow model, on every pair of lists that fit in 0..4 and on generated queries.
 
-`stet prove` lists some loop invariants as "Not proved, since this program doesn't build their code". Nothing above rests on an unproved one. That line comes from its passes over demo/main.stet and test/large.stet, which each skip the functions that they don't call. The same run then proves those invariants with the rest of the package, and fails if it can't. `stet prove proved.stet` proves just the package, and prints no such line.
+`stet prove` lists some loop invariants as "Not proved, since this program doesn't build their code". Nothing above rests on an unproved one. That line comes from its passes over demo/main.stet and the scripts in test/, which each skip the functions that they don't call. The same run then proves those invariants with the rest of the package, and fails if it can't. `stet prove proved.stet` proves just the package, and prints no such line.
