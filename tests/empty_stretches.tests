@@ -1,4 +1,4 @@
-// What `followed_by` does with empty stretches that meet. NOTES.md asks whether it should.
+// What `followed_by` does with empty stretches that meet. README.md warns of the surprises.
 import ./helpers { list, positions, reasons }
 
 test "two empty stretches in one place don't follow each other, even from different lists" {
