@@ -5,7 +5,7 @@
 
 pub module
 
-part filters, joins
+part filters, joins, limits
 
 must not panic
 
@@ -48,6 +48,17 @@ Problem is Shown {
     match self {
       :backward(span) => "the stretch {span} ends before it starts"
       :nested(outer, inner) => "the stretch {outer} contains {inner}, which is in the same list"
+    }
+  }
+}
+
+// Why an operation refused the number that it was given.
+pub type BadNumber = negative_length(Int)
+
+BadNumber is Shown {
+  fn text(self) -> Text {
+    match self {
+      :negative_length(length) => "the length {length} is negative"
     }
   }
 }

@@ -93,3 +93,14 @@ pub fn both(lefts: [Match], rights: [Match]) -> List<Match> {
 }
 
 pub fn either(lefts: [Match], rights: [Match]) -> List<Match> { tightest(lefts + rights) }
+
+fn length_of(span: Span) -> i128 { i128(span.end) - i128(span.start) }
+
+pub fn no_longer_than(matches: [Match], length: Int) -> List<Match> {
+  matches.filter(found => length_of(found.span) <= length)
+}
+
+pub fn longer_than(matches: [Match], length: Int) -> List<Match> {
+  short = no_longer_than(matches, length)
+  matches.filter(found => not short.has(found))
+}

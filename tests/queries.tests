@@ -71,10 +71,22 @@ test "positions may be at the ends of Int" {
 type Start = Int where 0 <= it <= 40
 type Length = Int where 0 <= it <= 8
 type Drawn = List<(Start, Length)>
-type Operation = containing | not_containing | inside | not_inside | followed_by | both | either
+
+type Operation =
+  | containing
+  | not_containing
+  | inside
+  | not_inside
+  | followed_by
+  | both
+  | either
+  | no_longer_than
+  | longer_than
+
+type Limit = Int where 0 <= it <= 12
 
 // Its inputs are picked from the three drawn lists and the earlier steps' results.
-data Step { operation: Operation, left: u8, right: u8 }
+data Step { operation: Operation, left: u8, right: u8, limit: Limit }
 
 // The evidence can double in size at each step.
 type Steps = List<Step> where it.size <= 10
@@ -102,6 +114,8 @@ test "any query agrees with the model, and its evidence is in place" (
       :followed_by => (a.followed_by(b), model.followed_by(x, y))
       :both => (a.both(b), model.both(x, y))
       :either => (a.either(b), model.either(x, y))
+      :no_longer_than => (a.no_longer_than(step.limit), model.no_longer_than(x, step.limit))
+      :longer_than => (a.longer_than(step.limit), model.longer_than(x, step.limit))
     }
 
     expect matches_of(found) == wanted

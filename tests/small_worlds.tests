@@ -61,3 +61,11 @@ test "either agrees with the model" {
     expect matches_of(a.either(b)) == model.either(matches_of(a), matches_of(b))
   })
 }
+
+test "no longer than and longer than agree with the model" {
+  length = each(0..=last_position)
+  for a in all_lists("a") {
+    expect matches_of(a.no_longer_than(length)) == model.no_longer_than(matches_of(a), length)
+    expect matches_of(a.longer_than(length)) == model.longer_than(matches_of(a), length)
+  }
+}
