@@ -1,5 +1,7 @@
 // Laws about several calls. This file is only here for its proofs, and users can't import it.
-import ./regions { Region, Regions, Stretch, all_given, encloses, has_at, has_within, in_order }
+import ./regions {
+  Region, Regions, Stretch, all_given, are_close, encloses, has_at, has_within, in_order, lists,
+}
 
 // Each region of the whole is in exactly one part, and the parts have no others.
 pub spec fn splits(whole: [Region<Int>], one: [Region<Int>], other: [Region<Int>]) -> Bool {
@@ -16,6 +18,12 @@ pub proof fn containing_splits(a: Regions<Int>, b: Regions<Int>) {
 
 pub proof fn inside_splits(a: Regions<Int>, b: Regions<Int>) {
   claim splits(a.items, a.inside(b).items, a.not_inside(b).items)
+}
+
+pub proof fn length_splits(a: Regions<Int>, length: Int) {
+  require length >= 0
+
+  claim splits(a.items, a.no_longer_than(length).items, a.longer_than(length).items)
 }
 
 // Negating twice keeps the same places as the plain filter does.
@@ -67,6 +75,81 @@ pub proof fn joins_are_tightest(a: Regions<Int>, b: Regions<Int>) {
 
   claim every x in a.items { none_is_looser(a.either(b).items, x.start, x.end) }
   claim every y in b.items { none_is_looser(a.either(b).items, y.start, y.end) }
+}
+
+// No close pair is lost to a tighter match whose own parts are too far apart.
+pub proof fn followed_within_gives_the_tightest_close_pairs(
+  a: Regions<Int>,
+  b: Regions<Int>,
+  distance: Int,
+) {
+  require distance >= 0
+
+  spec found = a.followed_within(b, distance).items
+
+  claim every x in a.items {
+    every y in b.items {
+      if in_order(x, y) and are_close(x, y, distance) {
+        has_within(found, x.start, y.end) and none_is_looser(found, x.start, y.end)
+      }
+    }
+  }
+}
+
+pub proof fn near_within_gives_the_tightest_close_pairs(
+  a: Regions<Int>,
+  b: Regions<Int>,
+  distance: Int,
+) {
+  require distance >= 0
+
+  spec found = a.near_within(b, distance).items
+
+  claim every x in a.items {
+    every y in b.items {
+      if are_close(x, y, distance) {
+        has_within(found, min(x.start, y.start), max(x.end, y.end))
+          and none_is_looser(found, min(x.start, y.start), max(x.end, y.end))
+      }
+    }
+  }
+
+  prove every x in a.items {
+    every y in b.items {
+      if are_close(x, y, distance) { has_within(found, min(x.start, y.start), max(x.end, y.end)) }
+    }
+  } by {
+    close_pair_holds_a_match(a, b, distance, x, y)
+  }
+}
+
+// A close pair holds a match of `both`. If that match's parts are too far apart, they come in the
+// opposite order, and one of them makes a shorter close pair with x or y.
+proof fn close_pair_holds_a_match(
+  a: Regions<Int>,
+  b: Regions<Int>,
+  distance: Int,
+  x: Region<Int>,
+  y: Region<Int>,
+) {
+  require distance >= 0, lists(a.items, x), lists(b.items, y), are_close(x, y, distance)
+  decreases max(x.end, y.end) - min(x.start, y.start)
+
+  spec start = min(x.start, y.start)
+  spec end = max(x.end, y.end)
+
+  claim has_within(a.near_within(b, distance).items, start, end)
+
+  if a.both(b).items.first_where(region => start <= region.start and region.end <= end)
+        is some(held)
+      and held.evidence is :both(left, right)
+      and not are_close(left, right, distance) {
+    if right.end < left.start {
+      close_pair_holds_a_match(a, b, distance, x, right)
+    } else {
+      close_pair_holds_a_match(a, b, distance, left, y)
+    }
+  }
 }
 
 // Dropping the looser matches along the way never costs the researcher a quotation, and she never

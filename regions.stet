@@ -53,11 +53,12 @@ Problem is Shown {
 }
 
 // Why an operation refused the number that it was given.
-pub type BadNumber = negative_length(Int)
+pub type BadNumber = negative_distance(Int) | negative_length(Int)
 
 BadNumber is Shown {
   fn text(self) -> Text {
     match self {
+      :negative_distance(distance) => "the distance {distance} is negative"
       :negative_length(length) => "the length {length} is negative"
     }
   }

@@ -94,6 +94,30 @@ pub fn both(lefts: [Match], rights: [Match]) -> List<Match> {
 
 pub fn either(lefts: [Match], rights: [Match]) -> List<Match> { tightest(lefts + rights) }
 
+fn distance_between(a: Span, b: Span) -> i128 {
+  if a.end < b.start { return length_of(Span { start: a.end, end: b.start }) }
+  if b.end < a.start { return length_of(Span { start: b.end, end: a.start }) }
+  0
+}
+
+// These two drop the distant pairs before they look for the tightest. The package does so after.
+pub fn followed_within(firsts: [Match], seconds: [Match], distance: Int) -> List<Match> {
+  tightest(firsts.flat_map(first => {
+    seconds
+      .filter(second => comes_before(first.span, second.span))
+      .filter(second => distance_between(first.span, second.span) <= distance)
+      .map(second => paired("followed_by", first, second, covering(first.span, second.span)))
+  }))
+}
+
+pub fn near_within(lefts: [Match], rights: [Match], distance: Int) -> List<Match> {
+  tightest(lefts.reversed().flat_map(left => {
+    rights.reversed()
+      .filter(right => distance_between(left.span, right.span) <= distance)
+      .map(right => paired("both", left, right, covering(left.span, right.span)))
+  }))
+}
+
 fn length_of(span: Span) -> i128 { i128(span.end) - i128(span.start) }
 
 pub fn no_longer_than(matches: [Match], length: Int) -> List<Match> {

@@ -80,6 +80,8 @@ type Operation =
   | followed_by
   | both
   | either
+  | followed_within
+  | near_within
   | no_longer_than
   | longer_than
 
@@ -114,6 +116,9 @@ test "any query agrees with the model, and its evidence is in place" (
       :followed_by => (a.followed_by(b), model.followed_by(x, y))
       :both => (a.both(b), model.both(x, y))
       :either => (a.either(b), model.either(x, y))
+      :followed_within =>
+        (a.followed_within(b, step.limit), model.followed_within(x, y, step.limit))
+      :near_within => (a.near_within(b, step.limit), model.near_within(x, y, step.limit))
       :no_longer_than => (a.no_longer_than(step.limit), model.no_longer_than(x, step.limit))
       :longer_than => (a.longer_than(step.limit), model.longer_than(x, step.limit))
     }

@@ -20,7 +20,7 @@ fn all_lists(name: Str) -> List<Regions<Text>> {
   found.map(spans => list(name, spans))
 }
 
-fn for_each_pair(check: fn(Regions<Text>, Regions<Text>)) {
+fn for_each_pair<E>(check: fn(Regions<Text>, Regions<Text>) fails E) fails E {
   seconds = all_lists("b")
   for first in all_lists("a") {
     for second in seconds { check(first, second) }
@@ -68,4 +68,13 @@ test "no longer than and longer than agree with the model" {
     expect matches_of(a.no_longer_than(length)) == model.no_longer_than(matches_of(a), length)
     expect matches_of(a.longer_than(length)) == model.longer_than(matches_of(a), length)
   }
+}
+
+test "followed within and near within agree with the model" {
+  distance = each(0..=last_position)
+  for_each_pair((a, b) => {
+    (x, y) = (matches_of(a), matches_of(b))
+    expect matches_of(a.followed_within(b, distance)) == model.followed_within(x, y, distance)
+    expect matches_of(a.near_within(b, distance)) == model.near_within(x, y, distance)
+  })
 }
