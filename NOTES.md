@@ -1,7 +1,7 @@
 # Notes
 
 ## Open questions
-None.
+- **Should `==` on a match of `at_least` look only at its n regions?** The ticket doesn't say. Neighboring matches share their storage, so that the work doesn't grow with n, and `==` sees up to n - 1 of those neighbors. The same query on equal lists gives equal matches, but the same n regions counted in two different lists may not. The alternative is an `equals` of our own, and Stet then lets no region be a key of a Set or a Map. That would break callers who do so today, so I kept the keys.
 
 ## What must always hold
 1. Every result is sorted, and none of its regions contains another.

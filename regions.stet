@@ -5,7 +5,7 @@
 
 pub module
 
-part filters, joins, limits
+part counts, filters, joins, limits
 
 must not panic
 
@@ -19,6 +19,7 @@ pub type Evidence<T: Owned> =
   | inside(inner: Region<T>, outer: Region<T>)
   | followed_by(first: Region<T>, second: Region<T>)
   | both(left: Region<T>, right: Region<T>)
+  | at_least(Run<T>)
 
 // One match. Its evidence is shared, so copying a region copies no payloads.
 pub type Region<T: Owned> {
@@ -53,13 +54,14 @@ Problem is Shown {
 }
 
 // Why an operation refused the number that it was given.
-pub type BadNumber = negative_distance(Int) | negative_length(Int)
+pub type BadNumber = negative_distance(Int) | negative_length(Int) | count_below_one(Int)
 
 BadNumber is Shown {
   fn text(self) -> Text {
     match self {
       :negative_distance(distance) => "the distance {distance} is negative"
       :negative_length(length) => "the length {length} is negative"
+      :count_below_one(count) => "the count {count} is below 1"
     }
   }
 }
@@ -189,6 +191,20 @@ pub fn Region.stretches<T: Owned + Copy>(self) -> List<Stretch<T>> {
         pending.push(b)
         pending.push(a)
       }
+      :at_least(run) => {
+        spec below = pending
+        for at, counted in reverse run.regions() {
+          invariant identical(
+            stacked_leaves(pending),
+            run.regions()[at..].flat_map(each => leaves(each)) + stacked_leaves(below),
+          )
+          invariant pending.sum(each => node_count(each))
+            == below.sum(each => node_count(each))
+              + run.regions()[at..].sum(each => node_count(each))
+
+          pending.push(counted)
+        }
+      }
     }
   }
 
@@ -248,6 +264,9 @@ pub spec fn lies_rightly<T: Owned>(evidence: Evidence<T>, start: Int, end: Int) 
     :followed_by(first, second) =>
       first.start == start and second.end == end and in_order(first, second)
     :both(left, right) => start == min(left.start, right.start) and end == max(left.end, right.end)
+    :at_least(run) => is_rising(run.regions())
+      and run.regions().first()?.start == start
+      and run.regions().last()?.end == end
   }
 }
 
@@ -312,6 +331,7 @@ pub spec fn leaves<T: Owned>(region: Region<T>) -> [Stretch<T>] {
   match region.evidence {
     :marked(stretch) => [stretch]
     :containing(a, b) | :inside(a, b) | :followed_by(a, b) | :both(a, b) => leaves(a) + leaves(b)
+    :at_least(run) => run.regions().flat_map(each => leaves(each))
   }
 }
 
@@ -327,5 +347,6 @@ spec fn node_count<T: Owned>(region: Region<T>) -> Int {
     :marked(_) => 1
     :containing(a, b) | :inside(a, b) | :followed_by(a, b) | :both(a, b) =>
       1 + node_count(a) + node_count(b)
+    :at_least(run) => 1 + run.regions().sum(each => node_count(each))
   }
 }

@@ -24,6 +24,11 @@ pub fn positions(regions: Regions<Text>) -> Text {
 // Each region's evidence, as in "containing(a0, b1) a2".
 pub fn reasons(regions: Regions<Text>) -> Text { regions.items.map(reason).join(" ") }
 
+// The payloads of the region's stretches, as in "a0 b1".
+pub fn payloads(region: Region<Text>) -> Text {
+  region.stretches().map(stretch => stretch.payload).join(" ")
+}
+
 // The regions' positions and evidence, in the model's terms.
 pub fn matches_of(regions: Regions<Text>) -> List<Match> {
   regions.items.map(region => Match { span: region.span(), reason: reason(region) })
@@ -36,5 +41,6 @@ fn reason(region: Region<Text>) -> Text {
     :inside(inner, outer) => "inside({reason(inner)}, {reason(outer)})"
     :followed_by(first, second) => "followed_by({reason(first)}, {reason(second)})"
     :both(left, right) => "both({reason(left)}, {reason(right)})"
+    :at_least(run) => "at_least({run.regions().map(reason).join(", ")})"
   }
 }

@@ -128,3 +128,23 @@ pub fn longer_than(matches: [Match], length: Int) -> List<Match> {
   short = no_longer_than(matches, length)
   matches.filter(found => not short.has(found))
 }
+
+// Every way to choose some different matches, neighbors or not, in the list's order.
+fn choices(matches: [Match], count: Int) -> List<List<Match>> {
+  if count == 0 { return [[]] }
+  first = matches.first() else return []
+  choices(matches[1..], count - 1).map(rest => [first] + rest) + choices(matches[1..], count)
+}
+
+pub fn covering_all(spans: [Span]) -> Span {
+  var whole = spans[0]
+  for span in spans { whole = covering(whole, span) }
+  whole
+}
+
+pub fn at_least(matches: [Match], count: Int) -> List<Match> {
+  tightest(choices(matches, count).map(chosen => Match {
+    span: covering_all(chosen.map(found => found.span)),
+    reason: "at_least({chosen.map(found => found.reason).join(", ")})",
+  }))
+}

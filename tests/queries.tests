@@ -1,11 +1,7 @@
 // Tests of operations that are composed.
 import ../regions { Region, Regions, Span, Stretch }
-import ./helpers { list, matches_of, named, positions, spans_of }
+import ./helpers { list, matches_of, named, payloads, positions, spans_of }
 import ./model { Match }
-
-fn payloads(region: Region<Text>) -> Text {
-  region.stretches().map(stretch => stretch.payload).join(" ")
-}
 
 test "the quotations in which one topic follows the other" {
   chapters = list("chapter", [(0, 50), (50, 100)])
@@ -82,13 +78,15 @@ type Operation =
   | either
   | followed_within
   | near_within
+  | at_least
   | no_longer_than
   | longer_than
 
 type Limit = Int where 0 <= it <= 12
+type Count = Int where 1 <= it <= 4
 
 // Its inputs are picked from the three drawn lists and the earlier steps' results.
-data Step { operation: Operation, left: u8, right: u8, limit: Limit }
+data Step { operation: Operation, left: u8, right: u8, limit: Limit, count: Count }
 
 // The evidence can double in size at each step.
 type Steps = List<Step> where it.size <= 10
@@ -119,6 +117,7 @@ test "any query agrees with the model, and its evidence is in place" (
       :followed_within =>
         (a.followed_within(b, step.limit), model.followed_within(x, y, step.limit))
       :near_within => (a.near_within(b, step.limit), model.near_within(x, y, step.limit))
+      :at_least => (a.at_least(step.count), model.at_least(x, step.count))
       :no_longer_than => (a.no_longer_than(step.limit), model.no_longer_than(x, step.limit))
       :longer_than => (a.longer_than(step.limit), model.longer_than(x, step.limit))
     }
@@ -141,6 +140,10 @@ fn is_in_place(region: Region<Text>) -> Bool {
     :followed_by(a, b) =>
       (a, b, model.comes_before(a.span(), b.span()) and model.covering(a.span(), b.span()) == span)
     :both(a, b) => (a, b, model.covering(a.span(), b.span()) == span)
+    :at_least(run) => {
+      spans = run.regions().map(counted => counted.span())
+      return model.covering_all(spans) == span and run.regions().all(is_in_place)
+    }
   }
 
   holds and is_in_place(a) and is_in_place(b)

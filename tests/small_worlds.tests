@@ -78,3 +78,10 @@ test "followed within and near within agree with the model" {
     expect matches_of(a.near_within(b, distance)) == model.near_within(x, y, distance)
   })
 }
+
+test "at least agrees with the model" {
+  count = each(1..=last_position + 2)
+  for a in all_lists("a") {
+    expect matches_of(a.at_least(count)) == model.at_least(matches_of(a), count)
+  }
+}

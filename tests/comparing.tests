@@ -1,0 +1,19 @@
+// Callers can compare results, and use regions as keys.
+import ../regions { Regions, Stretch }
+
+fn events(count: Size) -> Regions<Int> {
+  Regions.of(List.filled_by(count, at => Stretch { start: at, end: at, payload: Int(at) }))
+}
+
+test "the same query on equal lists gives equal matches, which can be keys" {
+  (one, other) = (events(9).at_least(3), events(9).at_least(3))
+  expect one == other
+  expect Set.of(one.items + other.items).size == 7
+}
+
+// NOTES.md asks whether this should be so.
+test "== can tell apart counted matches that differ only in their neighbors" {
+  (one, other) = (events(3).at_least(3), events(4).at_least(3))
+  expect one.items[0].stretches() == other.items[0].stretches()
+  expect one.items[0] != other.items[0]
+}
