@@ -250,3 +250,61 @@ pub proof fn widening_loses_no_match(a: Regions<Int>, b: Regions<Int>, c: Region
   claim loses_none(a.either(b).followed_by(c), a.followed_by(c))
   claim loses_none(c.followed_by(a.either(b)), c.followed_by(a))
 }
+
+pub spec fn count_between(mentions: [Region<Int>], start: Int, end: Int) -> Int {
+  mentions.count(mention => start <= mention.start and mention.end <= end)
+}
+
+// No quotation with enough mentions is missed, and none gets in by having one counted twice.
+pub proof fn finds_exactly_the_quotations_with_enough(
+  quotations: Regions<Int>,
+  mentions: Regions<Int>,
+  count: Int,
+) {
+  require count >= 1
+
+  claim every quotation in quotations.items {
+    has_at(quotations.containing(mentions.at_least(count)).items, quotation.start, quotation.end)
+      == (count_between(mentions.items, quotation.start, quotation.end) >= count)
+  }
+
+  prove every quotation in quotations.items {
+    has_within(mentions.at_least(count).items, quotation.start, quotation.end)
+      == (count_between(mentions.items, quotation.start, quotation.end) >= count)
+  } by {
+    at_least_is_exact(mentions, count, quotation.start, quotation.end)
+  }
+}
+
+// Wherever there are enough mentions there's a match, and no match is looser than it has to be.
+pub proof fn at_least_is_exact(mentions: Regions<Int>, count: Int, start: Int, end: Int) {
+  require count >= 1
+
+  spec all = mentions.items
+  spec found = mentions.at_least(count).items
+
+  claim has_within(found, start, end) == (count_between(all, start, end) >= count)
+  claim if count_between(all, start, end) >= count { none_is_looser(found, start, end) }
+
+  // The mentions between start and end are all in a row.
+  spec from = all.find_where(mention => start <= mention.start) else all.size
+  spec to = all.find_where(mention => end < mention.end) else all.size
+  count_in_a_row(all, start, end, from, to)
+  prove if to - from >= count { start <= found[from].start and found[from].end <= end }
+  prove every first, region in found {
+    region.start == all[first].start and region.end == all[first + count - 1].end
+  }
+}
+
+proof fn count_in_a_row(mentions: [Region<Int>], start: Int, end: Int, from: Int, to: Int) {
+  require from >= 0
+  require every at, mention in mentions {
+    (start <= mention.start and mention.end <= end) == (from <= at < to)
+  }
+
+  claim count_between(mentions, start, end) == max(min(to, mentions.size) - from, 0)
+
+  if mentions.size > 0 {
+    count_in_a_row(mentions[..mentions.size - 1], start, end, from, to)
+  }
+}
