@@ -21,7 +21,7 @@ fn one_per_block(offset: Int, length: Int) -> List<Stretch<Int>> {
 fn timed(
   name: Str,
   wanted_size: Int,
-  operation: fn() -> Regions<Int> fails regions.Problem,
+  operation: fn() -> Regions<Int> fails regions.Problem | regions.BadNumber,
 ) -> Regions<Int> {
   began = Clock.monotonic()
   found = operation()
@@ -46,6 +46,10 @@ fn main() {
   _ = timed("not_containing", 0, () => quotations.not_containing(pairs))
   _ = timed("inside", count, () => near.inside(quotations))
   _ = timed("not_inside", count - 1, () => near.not_inside(quotations))
+  _ = timed("followed_within", count, () => whales.followed_within(seas, Int.max_value()))
+  _ = timed("near_within", count, () => whales.near_within(seas, 3))
+  _ = timed("no_longer_than", count, () => near.no_longer_than(5))
+  _ = timed("longer_than", count - 1, () => near.longer_than(5))
 
   // Each of these overlaps half a million others, and holds as many whales.
   wide = Regions.of(one_per_block(0, 5 * count))
@@ -54,4 +58,28 @@ fn main() {
   _ = timed("followed_by, overlapped", count / 2, () => wide.followed_by(wide))
   _ = timed("both, overlapped", count, () => wide.both(whales))
   _ = timed("either, overlapped", count, () => wide.either(whales))
+
+  time_counts()
+}
+
+// Copying each match's regions into its evidence would take terabytes.
+fn time_counts() {
+  mentions = Regions.of(List.filled_by(count, at => Stretch {
+    start: 2 * at,
+    end: 2 * at + 1,
+    payload: Int(at),
+  }))
+
+  threes = timed("at_least 3", 999_998, () => mentions.at_least(3))
+  halves = timed("at_least 500,000", 500_001, () => mentions.at_least(500_000))
+  _ = timed("at_least, of those", 250_002, () => halves.at_least(250_000))
+  _ = timed("containing, of those", 500_001, () => halves.containing(threes))
+
+  first = halves.items[0]
+  if first.start != 0 or first.end != 999_999 or first.stretches().size != 500_000 {
+    panic("the first match should be 0..999999, with 500,000 stretches")
+  }
+
+  // This would never finish if comparing a match read the whole list that it came from.
+  if threes != mentions.at_least(3) { panic("the same query should give an equal list") }
 }

@@ -20,7 +20,21 @@ table Shape  | first: Int  | step: Int | length: Int {
   all_later  | 100 * count | 10        | 8
 }
 
-type Operation = containing | not_containing | inside | not_inside | followed_by | both | either
+type Operation =
+  | containing
+  | not_containing
+  | inside
+  | not_inside
+  | followed_by
+  | both
+  | either
+  | followed_within
+  | near_within
+
+// These take one list, and each of the numbers.
+type Measure = at_least | no_longer_than | longer_than
+
+const numbers = [1, 3, 1000, count / 2, count, Int.max_value()]
 
 fn Shape.list(self) -> Regions<Int> {
   Regions.of(List.filled_by(count, at => {
@@ -38,6 +52,16 @@ fn Operation.apply(self, a: Regions<Int>, b: Regions<Int>) -> Regions<Int> {
     :followed_by => a.followed_by(b)
     :both => a.both(b)
     :either => a.either(b)
+    :followed_within => a.followed_within(b, 5 * count)
+    :near_within => a.near_within(b, 5 * count)
+  }
+}
+
+fn Measure.apply(self, a: Regions<Int>, number: Int) -> Regions<Int> {
+  match self {
+    :at_least => a.at_least(number)
+    :no_longer_than => a.no_longer_than(number)
+    :longer_than => a.longer_than(number)
   }
 }
 
@@ -49,6 +73,15 @@ fn main() -> u8 {
       for operation in Operation.all {
         _ = tasks.isolated(limits, () => operation.apply(a, b).items.size) catch report {
           Console.print("{left.name}.{operation.name}({right.name}) was stopped: {report}")
+          return 1
+        }
+      }
+    }
+
+    for measure in Measure.all {
+      for number in numbers {
+        _ = tasks.isolated(limits, () => measure.apply(a, number).items.size) catch report {
+          Console.print("{left.name}.{measure.name}({number}) was stopped: {report}")
           return 1
         }
       }
