@@ -42,7 +42,7 @@ A stretch runs from `start` up to, but not including, `end`. Its payload is of a
 To search things that nest, such as quotations within quotations, make a list for each depth, run the query on each, and merge the results with `either`. If you merge the lists first, or use `tightest`, you lose an outer quotation even when it's the only one that matches.
 
 ## Operations
-Each returns another list, and takes time in proportion to the sizes of its two inputs: well under a second for a million stretches each.
+Each returns another list, and takes time in proportion to the sizes of its input lists, however large d, n or w is: well under a second for a million stretches each.
 
 | Call | Its regions | A region's `evidence` |
 |-|-|-|
@@ -53,21 +53,60 @@ Each returns another list, and takes time in proportion to the sizes of its two 
 | `a.followed_by(b)` | The tightest that run from one of a to a later one of b. The two may touch, but not overlap. | `:followed_by(first, second)` |
 | `a.both(b)` | The tightest that cover one of a and one of b, in either order | `:both(left, right)` |
 | `a.either(b)` | The tightest of a and b together | What it had in a or b |
+| `a.followed_within(b, d)` | Those of `a.followed_by(b)` whose two parts are at most d apart | `:followed_by(first, second)` |
+| `a.near_within(b, d)` | Those of `a.both(b)` whose two parts are at most d apart | `:both(left, right)` |
+| `a.at_least(n)` | The tightest that cover n different regions of a, which may overlap or be empty | `:at_least(run)`, where `run.regions()` is those n, in order |
+| `a.no_longer_than(w)` | Those of a whose length is at most w | What it had in a |
+| `a.longer_than(w)` | The rest of a | What it had in a |
 
 A list's `items` are its regions, in order. Each has a `start`, an `end` and its `evidence`, which is a tree of the regions that matched, with `:marked(stretch)` at its leaves. `region.stretches()` lists those leaves, in the order that the query names their lists. The evidence is one reason for the match, and not every reason: to get all the mentions in quotations, ask for `mentions.inside(quotations)`.
 
+### How near, and how often
+```stet
+// Sea within 50 characters of whale, in either order.
+close = whales.near_within(seas, 50)
+
+// The quotations that mention the whale three times in 200 characters.
+insistent = quotations.containing(whales.at_least(3).no_longer_than(200))
+```
+
+The distance between two regions runs from the earlier one's end to the later one's start. It's 0 if they touch or overlap, or one contains the other. A region's length is its end minus its start. Both are exact, even when they're too large for an Int.
+
+A negative distance or length, or a count below 1, fails with a `BadNumber`, even on an empty list. That's `:negative_distance(d)`, `:negative_length(w)` or `:count_below_one(n)`.
+
+`a.both(a)` and `a.near_within(a, d)` match a lone mention, which plays both parts. To ask for two, use `a.at_least(2)`.
+
+Neighboring matches of `at_least(n)` share their storage, and `==` sees that. So the same n regions, counted in two different lists, may give matches that aren't equal. To compare those, or use them as keys, go by their `span()` and `stretches()`.
+
+### Chains with a distance on each link
+Distance is measured between the regions that the two lists hold. A match that an earlier step dropped as not the tightest plays no part, so a chain with a distance on each link can miss a looser chain. Limit the length of the whole chain instead. With a at `0..1`, b at `2..3` and `5..6`, and c at `10..11`:
+
+```stet
+// This is empty. The first link keeps only 0..3, which is 7 from c.
+linked = a.followed_within(b, 4).followed_within(c, 4)
+
+// This gives 0..11.
+whole = a.followed_by(b).followed_by(c).no_longer_than(11)
+```
+
 ### Empty stretches
-Give each event a length, as in `t..t + 1`, if you'll ask what order they came in. Two empty stretches in one place don't follow each other, but an empty one does follow a match that ends with it. So `events.followed_by(events).followed_by(events)` can count an empty event twice. And if b and c both have empty stretches, `a.either(b).followed_by(c)` can miss what `a.followed_by(c)` finds.
+Give each event a length, as in `t..t + 1`, if you'll ask what order they came in. Two empty stretches in one place don't follow each other, but an empty one does follow a match that ends with it. So `events.followed_by(events).followed_by(events)` can count an empty event twice. And if b and c both have empty stretches, `a.either(b).followed_by(c)` can miss what `a.followed_by(c)` finds. The same goes for `followed_within`.
+
+To count empty events, use `events.at_least(n)`, which counts each once.
 
 ### Queries that are built in a loop
-`stretches()` gives a stretch once for each part that it played. If each step uses the last result twice, as `found = found.inside(chapters.containing(found))` does, that list doubles each time, and 25 steps take gigabytes. The operations stay cheap, since they share their evidence. To filter a list without adding to its evidence, negate twice: `a.not_inside(a.not_inside(b))`, or the same with `not_containing`.
+`stretches()` gives a stretch once for each part that it played. If each step uses the last result twice, as `found = found.inside(chapters.containing(found))` does, that list doubles each time, and 25 steps take gigabytes. Each `at_least(n)` likewise multiplies it by n. The operations stay cheap, since they share their evidence. To filter a list without adding to its evidence, negate twice: `a.not_inside(a.not_inside(b))`, or the same with `not_containing`.
 
 ## What's proved
 - Every list is sorted, and none of its regions contains another.
 - Containing and not containing split a list exactly in two, as do inside and not inside, and each region goes to the right side. Negating twice keeps the same places as `containing` or `inside` does.
 - The evidence for each match lies where the operation says it must, and is made of its inputs' regions, unchanged. `stretches()` gives exactly the original stretches in that evidence.
 - Followed by, both and either miss nothing, and give only the tightest: each possible match contains a result, and no result contains a smaller possible match.
-- The query above finds exactly the quotations in which one topic follows the other. Each comes with three of your own stretches: the quotation, and a mention of each topic, in order and inside it.
+- No longer than and longer than split a list exactly in two. Each region goes to the right side, with the evidence that it had.
+- Followed within and near within keep exactly those matches of followed by, or of both, whose two parts are within the distance, with the same evidence. Those are the tightest of all the pairs that are that close: each such pair contains a result, and no result contains a smaller such pair.
+- A quotation contains a match of `at_least(n)` exactly when it wholly contains n or more of the list's regions. No smaller part of a match holds n of them. A match's evidence is exactly n different regions of the list, unchanged and in order.
+- A distance or a length is refused exactly when it's negative, and a count exactly when it's below 1. The failure names the right kind of number, and gives yours.
+- The query at the top of this page finds exactly the quotations in which one topic follows the other. Each comes with three of your own stretches: the quotation, and a mention of each topic, in order and inside it.
 - A query for the quotations that have three topics in order finds exactly those, however you group it, if the middle topic has no empty stretch.
 - Widening a to `a.either(b)`, on one side of `followed_by`, loses a match only to a tighter one, unless b and the other side both have empty stretches.
 - When several regions could be the evidence, `containing` and `inside` give the first, and `both` gives the last of each list that fits. Of two in the same place, `a.either(b)` keeps a's, and `tightest` keeps the one that you gave first.
@@ -76,10 +115,10 @@ Give each event a length, as in `t..t + 1`, if you'll ask what order they came i
 - Making a list, each operation and `stretches()` always end, and never panic unless memory runs out.
 
 ### Where the proofs stop
-- They say what each operation does with the two lists that it's given. What a longer query means is proved only for those named above.
+- They say what each operation does with the lists that it's given. What a longer query means is proved only for those named above.
 - They're checked with Int payloads, and the code never looks at a payload. They assume the claims of Stet's own library, such as that its sort is stable.
 - The wording of a failure's message, and of a printed span, is only tested.
-- No limit on time or memory is proved. test/large.stet times each call on a million stretches. test/shapes.stet runs each operation on long lists that match, miss, overlap and run out, and fails if one exceeds a limit on CPU time.
-- The claims have their own definitions of "contains" and "follows". Tests check that those mean what this page says, by examples and by comparing each operation's positions and evidence with a slow model, on every pair of lists that fit in 0..4 and on generated queries.
+- No limit on time or memory is proved. test/large.stet times each call on a million stretches. test/shapes.stet runs each operation on long lists that match, miss, overlap and run out, with counts and lengths from 1 to the largest Int, and fails if one exceeds a limit on CPU time.
+- The claims have their own definitions of "contains", "follows" and "within a distance". Tests check that those mean what this page says, by examples and by comparing each operation's positions and evidence with a slow model, on every pair of lists that fit in 0..4 and on generated queries.
 
 `stet prove` lists some loop invariants as "Not proved, since this program doesn't build their code". Nothing above rests on an unproved one. That line comes from its passes over demo/main.stet and the scripts in test/, which each skip the functions that they don't call. The same run then proves those invariants with the rest of the package, and fails if it can't. `stet prove proved.stet` proves just the package, and prints no such line.
