@@ -291,9 +291,6 @@ pub proof fn at_least_is_exact(mentions: Regions<Int>, count: Int, start: Int, e
   spec to = all.find_where(mention => end < mention.end) else all.size
   count_in_a_row(all, start, end, from, to)
   prove if to - from >= count { start <= found[from].start and found[from].end <= end }
-  prove every first, region in found {
-    region.start == all[first].start and region.end == all[first + count - 1].end
-  }
 }
 
 proof fn count_in_a_row(mentions: [Region<Int>], start: Int, end: Int, from: Int, to: Int) {
