@@ -111,7 +111,7 @@ To count empty events, use `events.at_least(n)`, which counts each once.
 - Widening a to `a.either(b)`, on one side of `followed_by`, loses a match only to a tighter one, unless b and the other side both have empty stretches.
 - When several regions could be the evidence, `containing` and `inside` give the first, and `both` gives the last of each list that fits. Of two in the same place, `a.either(b)` keeps a's, and `tightest` keeps the one that you gave first.
 - `of` fails exactly when a stretch is backward, nested or repeated, and otherwise keeps every stretch. `tightest` fails only for a backward one, and drops only those that contain one that it keeps. It keeps none that contains a smaller one.
-- A failure names stretches that you gave, and they really are backward or nested, as it says. A backward one is reported ahead of any nesting.
+- A failure to make a list names stretches that you gave, and they really are backward or nested, as it says. A backward one is reported ahead of any nesting.
 - Making a list, each operation and `stretches()` always end, and never panic unless memory runs out.
 
 ### Where the proofs stop

@@ -12,7 +12,7 @@ must not panic
 // The positions from start up to, but not including, end, with a payload of the caller's own.
 pub data Stretch<T: Owned> { start: Int, end: Int, payload: T }
 
-// Says why a region matched. The regions in it are those of the operation's two inputs.
+// Says why a region matched. The regions in it are those of the operation's inputs.
 pub type Evidence<T: Owned> =
   | marked(Stretch<T>)
   | containing(outer: Region<T>, inner: Region<T>)
