@@ -1,7 +1,7 @@
 # Notes
 
 ## Open questions
-- **Should `==` on a match of `at_least` look only at its n regions?** The ticket doesn't say. Neighboring matches share their storage, so that the work doesn't grow with n, and `==` sees up to n - 1 of those neighbors. The same query on equal lists gives equal matches, but the same n regions counted in two different lists may not. The alternative is an `equals` of our own, and Stet then lets no region be a key of a Set or a Map. That would break callers who do so today, so I kept the keys.
+- **Should every match get a passage, even at the edge of the text?** Cutting passages off can make one contain another, and the ticket doesn't say what happens then. In the text `0..100`, context 10 widens `0..5` and `10..30` to `0..15` and `0..40`. Rules 1 and 6 let only `0..15` stay, so that's what I give, though no passage then holds all of `10..30`. Giving both would take a second call, whose result the operations couldn't accept.
 
 ## What must always hold
 1. Every result is sorted, and none of its regions contains another.
@@ -10,10 +10,12 @@
 4. The evidence is my own stretches, with the positions and payloads that I gave them.
 5. No match is missed: one is left out only if it contains a match that's in the result.
 6. Only the tightest matches are given: no smaller match lies within one.
-7. A refusal names stretches or a number that I gave, and they have the fault that it says they have.
-8. Every call ends without a panic, and an operation's work is in proportion to the sizes of its input lists, however large its distance, length or count is.
+7. A refusal names stretches, a match, a text or a number that I gave, and they have the fault that it says they have.
+8. Every call ends without a panic, and an operation's work is in proportion to the sizes of its input lists, however large its distance, length, count or context is.
 9. A limit on distance only removes matches. It keeps exactly those of followed by, or of both, whose two parts are within the distance, with the same evidence.
 10. A quotation contains a match of at least n mentions exactly when it wholly contains n or more of them. No mention is counted twice.
+11. A passage lies within the text, and contains the match that is its evidence. It has exactly k more on each side, unless the text stops sooner on that side.
+12. A context of 0 leaves the places and the original stretches as they were.
 
 ## Other rules
 - An end isn't part of its stretch, and regions that touch follow each other. So `0..5` is followed by `5..9`.
@@ -29,5 +31,8 @@
 - Distance is measured between the regions that the two lists hold. A match that an earlier step dropped plays no part.
 - A region's length is its end minus its start. Lengths and distances are exact, even when they're too large for an Int.
 - `at_least(n)` counts each region of its list once, even if it's empty or overlaps another. A match's evidence is exactly its n regions, in the list's order. A list with fewer than n gives an empty list.
+- Regions can be keys of a Set or a Map. Matches of `at_least(n)` from different lists are to be compared by their places and stretches, since `==` may tell them apart by their neighbors.
+- Passages that overlap aren't joined, but one that contains another is dropped. If every passage is the whole text, the first match's is kept.
+- `with_context` refuses a negative context, then a text that ends before it starts, then the first match that isn't wholly within the text, even one whose passage would be dropped. The first two are refused even on an empty list.
 - A negative distance or length, or a count below 1, is refused, even on an empty list. The failure says which kind of number it was, and gives it.
 - A refusal names one fault, however many the list has. A backward stretch is reported ahead of any nesting.

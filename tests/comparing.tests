@@ -11,9 +11,10 @@ test "the same query on equal lists gives equal matches, which can be keys" {
   expect Set.of(one.items + other.items).size == 7
 }
 
-// NOTES.md asks whether this should be so.
+// This is the price of keeping regions usable as keys, and README.md warns of it.
 test "== can tell apart counted matches that differ only in their neighbors" {
   (one, other) = (events(3).at_least(3), events(4).at_least(3))
+  expect one.items[0].span() == other.items[0].span()
   expect one.items[0].stretches() == other.items[0].stretches()
   expect one.items[0] != other.items[0]
 }
