@@ -5,7 +5,7 @@
 
 pub module
 
-part counts, filters, joins, limits
+part context, counts, filters, joins, limits
 
 must not panic
 
@@ -20,6 +20,7 @@ pub type Evidence<T: Owned> =
   | followed_by(first: Region<T>, second: Region<T>)
   | both(left: Region<T>, right: Region<T>)
   | at_least(Run<T>)
+  | with_context(matched: Region<T>)
 
 // One match. Its evidence is shared, so copying a region copies no payloads.
 pub type Region<T: Owned> {
@@ -205,6 +206,7 @@ pub fn Region.stretches<T: Owned + Copy>(self) -> List<Stretch<T>> {
           pending.push(counted)
         }
       }
+      :with_context(matched) => pending.push(matched)
     }
   }
 
@@ -267,6 +269,7 @@ pub spec fn lies_rightly<T: Owned>(evidence: Evidence<T>, start: Int, end: Int) 
     :at_least(run) => is_rising(run.regions())
       and run.regions().first()?.start == start
       and run.regions().last()?.end == end
+    :with_context(matched) => start <= matched.start and matched.end <= end
   }
 }
 
@@ -332,6 +335,7 @@ pub spec fn leaves<T: Owned>(region: Region<T>) -> [Stretch<T>] {
     :marked(stretch) => [stretch]
     :containing(a, b) | :inside(a, b) | :followed_by(a, b) | :both(a, b) => leaves(a) + leaves(b)
     :at_least(run) => run.regions().flat_map(each => leaves(each))
+    :with_context(matched) => leaves(matched)
   }
 }
 
@@ -348,5 +352,6 @@ spec fn node_count<T: Owned>(region: Region<T>) -> Int {
     :containing(a, b) | :inside(a, b) | :followed_by(a, b) | :both(a, b) =>
       1 + node_count(a) + node_count(b)
     :at_least(run) => 1 + run.regions().sum(each => node_count(each))
+    :with_context(matched) => 1 + node_count(matched)
   }
 }

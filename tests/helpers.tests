@@ -42,5 +42,6 @@ fn reason(region: Region<Text>) -> Text {
     :followed_by(first, second) => "followed_by({reason(first)}, {reason(second)})"
     :both(left, right) => "both({reason(left)}, {reason(right)})"
     :at_least(run) => "at_least({run.regions().map(reason).join(", ")})"
+    :with_context(matched) => "with_context({reason(matched)})"
   }
 }

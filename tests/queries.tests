@@ -144,6 +144,7 @@ fn is_in_place(region: Region<Text>) -> Bool {
       spans = run.regions().map(counted => counted.span())
       return model.covering_all(spans) == span and run.regions().all(is_in_place)
     }
+    :with_context(matched) => return model.contains(span, matched.span()) and is_in_place(matched)
   }
 
   holds and is_in_place(a) and is_in_place(b)
