@@ -148,3 +148,15 @@ pub fn at_least(matches: [Match], count: Int) -> List<Match> {
     reason: "at_least({chosen.map(found => found.reason).join(", ")})",
   }))
 }
+
+// Each side gets the context, or else all the room that the text has there.
+pub fn with_context(matches: [Match], context: Int, text: Span) -> List<Match> {
+  tightest(matches.map(found => {
+    before = Int(min(length_of(Span { start: text.start, end: found.span.start }), context))
+    after = Int(min(length_of(Span { start: found.span.end, end: text.end }), context))
+    Match {
+      span: Span { start: found.span.start - before, end: found.span.end + after },
+      reason: "with_context({found.reason})",
+    }
+  }))
+}

@@ -68,6 +68,9 @@ type Start = Int where 0 <= it <= 40
 type Length = Int where 0 <= it <= 8
 type Drawn = List<(Start, Length)>
 
+// Every drawn stretch fits in this.
+const text = Span { start: 0, end: 48 }
+
 type Operation =
   | containing
   | not_containing
@@ -81,6 +84,7 @@ type Operation =
   | at_least
   | no_longer_than
   | longer_than
+  | with_context
 
 type Limit = Int where 0 <= it <= 12
 type Count = Int where 1 <= it <= 4
@@ -120,6 +124,7 @@ test "any query agrees with the model, and its evidence is in place" (
       :at_least => (a.at_least(step.count), model.at_least(x, step.count))
       :no_longer_than => (a.no_longer_than(step.limit), model.no_longer_than(x, step.limit))
       :longer_than => (a.longer_than(step.limit), model.longer_than(x, step.limit))
+      :with_context => (a.with_context(step.limit, text), model.with_context(x, step.limit, text))
     }
 
     expect matches_of(found) == wanted

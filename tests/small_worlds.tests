@@ -1,7 +1,7 @@
 // Compares each operation with the model, evidence and all, on every pair of lists that fit in a
 // few positions.
-import ../regions { Regions }
-import ./helpers { list, matches_of }
+import ../regions { Regions, Span }
+import ./helpers { list, matches_of, spans_of }
 import ./model
 
 const last_position = 4
@@ -83,5 +83,22 @@ test "at least agrees with the model" {
   count = each(1..=last_position + 2)
   for a in all_lists("a") {
     expect matches_of(a.at_least(count)) == model.at_least(matches_of(a), count)
+  }
+}
+
+test "with context agrees with the model, in every text that holds the list" {
+  context = each(0..=last_position + 2)
+  for a in all_lists("a") {
+    for start in -2..=last_position {
+      for end in start..=last_position + 2 {
+        text = Span { start, end }
+        if spans_of(a).first_where(span => not model.contains(text, span)) is some(stray) {
+          expect a.with_context(context, text) fails :outside_text(given) and given == stray
+        } else {
+          wanted = model.with_context(matches_of(a), context, text)
+          expect matches_of(a.with_context(context, text)) == wanted
+        }
+      }
+    }
   }
 }
