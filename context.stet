@@ -49,6 +49,12 @@ pub fn Regions.with_context(self, context: Int, text: Span) -> Regions<T> fails 
     }
   }
 
+  // If no passage is cut off, none is dropped.
+  claim if succeeds and all_have_room(@items, context, text) {
+    result.items.size == @items.size
+      and every at, passage in result.items { is_widened_from(passage, @items[at]) }
+  }
+
   if context < 0 { fail BadContext.negative_context(context) }
   if text.end < text.start { fail BadContext.backward_text(text) }
   if @items.first_where(region => region.start < text.start or text.end < region.end)
@@ -73,6 +79,16 @@ pub fn Regions.with_context(self, context: Int, text: Span) -> Regions<T> fails 
 
 pub spec fn is_in_text<T: Owned>(region: Region<T>, text: Span) -> Bool {
   text.start <= region.start and region.end <= text.end
+}
+
+pub spec fn all_have_room<T: Owned>(regions: [Region<T>], context: Int, text: Span) -> Bool {
+  every region in regions {
+    text.start <= region.start - context and region.end + context <= text.end
+  }
+}
+
+pub spec fn is_widened_from<T: Owned>(passage: Region<T>, matched: Region<T>) -> Bool {
+  passage.evidence.value is :with_context(found) and identical(found, matched)
 }
 
 pub spec fn passage_start<T: Owned>(matched: Region<T>, context: Int, text: Span) -> Int {

@@ -1,6 +1,7 @@
 // Laws about several calls. This file is only here for its proofs, and users can't import it.
 import ./regions {
-  Region, Regions, Stretch, all_given, are_close, encloses, has_at, has_within, in_order, lists,
+  Region, Regions, Span, Stretch, all_given, are_close, encloses, has_at, has_within, in_order,
+  is_widened_from, lists,
 }
 
 // Each region of the whole is in exactly one part, and the parts have no others.
@@ -303,5 +304,54 @@ proof fn count_in_a_row(mentions: [Region<Int>], start: Int, end: Int, from: Int
 
   if mentions.size > 0 {
     count_in_a_row(mentions[..mentions.size - 1], start, end, from, to)
+  }
+}
+
+// She can cut any passage from her text, and it shows its match with neither more nor less around
+// it than she asked for.
+pub proof fn passages_have_just_their_context(a: Regions<Int>, context: Int, text: Span) {
+  claim if a.with_context(context, text) returns found {
+    every passage in found.items {
+      passage.evidence is :with_context(matched)
+        and lists(a.items, matched)
+        and text.start <= passage.start <= passage.end <= text.end
+        and 0 <= matched.start - passage.start <= context
+        and 0 <= passage.end - matched.end <= context
+        and (matched.start - passage.start == context or passage.start == text.start)
+        and (passage.end - matched.end == context or passage.end == text.end)
+        and identical(passage.stretches(), matched.stretches())
+    }
+  }
+}
+
+pub proof fn no_context_changes_nothing(a: Regions<Int>, text: Span) {
+  claim if a.with_context(0, text) returns found {
+    found.items.size == a.items.size and every at, passage in found.items {
+      passage.span() == a.items[at].span()
+        and identical(passage.stretches(), a.items[at].stretches())
+    }
+  }
+}
+
+pub proof fn passages_are_tightest(a: Regions<Int>, context: Int, text: Span) {
+  claim if a.with_context(context, text) returns found {
+    every x in a.items {
+      none_is_looser(
+        found.items,
+        max(x.start - context, text.start),
+        min(x.end + context, text.end),
+      )
+    }
+  }
+}
+
+// However close together her matches are, one can lose its passage only at the edge of the text.
+pub proof fn loses_no_match_away_from_the_edges(a: Regions<Int>, context: Int, text: Span) {
+  claim if a.with_context(context, text) returns found {
+    every matched in a.items {
+      if matched.start - text.start > context and text.end - matched.end > context {
+        any passage in found.items { is_widened_from(passage, matched) }
+      }
+    }
   }
 }
