@@ -1,7 +1,7 @@
 // Runs each operation on lists of a million stretches, and prints its time. One that tried every
 // pair would never finish.
 import random
-import regions { Regions, Stretch }
+import regions { Regions, Span, Stretch }
 
 const count = 1_000_000
 
@@ -21,7 +21,7 @@ fn one_per_block(offset: Int, length: Int) -> List<Stretch<Int>> {
 fn timed(
   name: Str,
   wanted_size: Int,
-  operation: fn() -> Regions<Int> fails regions.Problem | regions.BadNumber,
+  operation: fn() -> Regions<Int> fails regions.Problem | regions.BadNumber | regions.BadContext,
 ) -> Regions<Int> {
   began = Clock.monotonic()
   found = operation()
@@ -50,6 +50,15 @@ fn main() {
   _ = timed("near_within", count, () => whales.near_within(seas, 3))
   _ = timed("no_longer_than", count, () => near.no_longer_than(5))
   _ = timed("longer_than", count - 1, () => near.longer_than(5))
+
+  text = Span { start: 0, end: 10 * count }
+  _ = timed("with_context", count, () => whales.with_context(5, text))
+  _ = timed(
+    "with_context, half cut off",
+    count / 2 + 2,
+    () => whales.with_context(text.end / 4, text),
+  )
+  _ = timed("with_context, all cut off", 1, () => whales.with_context(Int.max_value(), text))
 
   // Each of these overlaps half a million others, and holds as many whales.
   wide = Regions.of(one_per_block(0, 5 * count))

@@ -1,7 +1,7 @@
 // Runs each operation on every pair of a few shapes of list, and fails if one takes too long. A
 // walk can be linear when everything matches, and yet start again after a miss, after a run of near
 // matches or when one list runs out.
-import regions { Regions, Stretch }
+import regions { Regions, Span, Stretch }
 import tasks
 
 const count = 500_000
@@ -32,7 +32,7 @@ type Operation =
   | near_within
 
 // These take one list, and each of the numbers.
-type Measure = at_least | no_longer_than | longer_than
+type Measure = at_least | no_longer_than | longer_than | with_context
 
 const numbers = [1, 3, 1000, count / 2, count, Int.max_value()]
 
@@ -62,6 +62,7 @@ fn Measure.apply(self, a: Regions<Int>, number: Int) -> Regions<Int> {
     :at_least => a.at_least(number)
     :no_longer_than => a.no_longer_than(number)
     :longer_than => a.longer_than(number)
+    :with_context => a.with_context(number, Span { start: 0, end: a.items[count - 1].end })
   }
 }
 
