@@ -42,7 +42,7 @@ A stretch runs from `start` up to, but not including, `end`. Its payload is of a
 To search things that nest, such as quotations within quotations, make a list for each depth, run the query on each, and merge the results with `either`. If you merge the lists first, or use `tightest`, you lose an outer quotation even when it's the only one that matches.
 
 ## Operations
-Each returns another list, and takes time in proportion to the sizes of its input lists, however large d, n or w is: well under a second for a million stretches each.
+Each returns another list, and takes time in proportion to the sizes of its input lists, however large d, k, n or w is: well under a second for a million stretches each.
 
 | Call | Its regions | A region's `evidence` |
 |-|-|-|
@@ -58,6 +58,7 @@ Each returns another list, and takes time in proportion to the sizes of its inpu
 | `a.at_least(n)` | The tightest that cover n different regions of a, which may overlap or be empty | `:at_least(run)`, where `run.regions()` is those n, in order |
 | `a.no_longer_than(w)` | Those of a whose length is at most w | What it had in a |
 | `a.longer_than(w)` | The rest of a | What it had in a |
+| `a.with_context(k, text)` | The tightest passages that run from k before one of a to k after it, cut off at the text's start and end | `:with_context(matched)` |
 
 A list's `items` are its regions, in order. Each has a `start`, an `end` and its `evidence`, which is a tree of the regions that matched, with `:marked(stretch)` at its leaves. `region.stretches()` lists those leaves, in the order that the query names their lists. The evidence is one reason for the match, and not every reason: to get all the mentions in quotations, ask for `mentions.inside(quotations)`.
 
@@ -77,6 +78,41 @@ A negative distance or length, or a count below 1, fails with a `BadNumber`, eve
 `a.both(a)` and `a.near_within(a, d)` match a lone mention, which plays both parts. To ask for two, use `a.at_least(2)`.
 
 Neighboring matches of `at_least(n)` share their storage, and `==` sees that. So the same n regions, counted in two different lists, may give matches that aren't equal. To compare those, or use them as keys, go by their `span()` and `stretches()`.
+
+### Printing matches with their context
+```stet
+import text/regions { Regions, Span, Stretch }
+
+fn main() {
+  book = "A whale! The boy had seen the whale dive under the ship."
+  whales = Regions.of([
+    Stretch { start: 2, end: 7, payload: "whale" },
+    Stretch { start: 30, end: 35, payload: "whale" },
+  ])
+
+  // 0..16: A whale! The boy
+  // 21..44: seen the whale dive und
+  passages = whales.with_context(9, Span { start: 0, end: book.size })
+  for passage in passages.items {
+    words = book.bytes[passage.start..passage.end].utf8_lossy()
+    Console.print("{passage.span()}: {words}")
+  }
+}
+```
+
+These positions count bytes, so a passage may begin or end inside a character. `utf8_lossy()` prints such a piece as �, where slicing `book` itself would panic.
+
+What's cut from one side isn't added to the other, and passages that overlap aren't joined. A passage's evidence is the match that it was widened from, and its `stretches()` are that match's. Passages are a list like any other, so `ships.inside(passages)` asks what else is in them.
+
+It fails with a `BadContext`, for the first of these that applies: `:negative_context(k)`, `:backward_text(text)`, or `:outside_text(span)` with the first match that isn't wholly within the text. The first two are refused even on an empty list.
+
+**A match within k of the text's start or end may get no passage.** Passages that reach the same edge contain one another, and only the tightest is kept. In the text `0..100`, context 10 gives just `0..15` for matches at `0..5` and `10..30`. If every passage is the whole text, the first match's is kept. To print or search around every match, give a text that's k longer on each side, and cut each passage as you print it:
+
+```stet
+for passage in whales.with_context(k, Span { start: -k, end: book.size + k }).items {
+  Console.print(book.bytes[max(passage.start, 0)..min(passage.end, book.size)].utf8_lossy())
+}
+```
 
 ### Chains with a distance on each link
 Distance is measured between the regions that the two lists hold. A match that an earlier step dropped as not the tightest plays no part, so a chain with a distance on each link can miss a looser chain. Limit the length of the whole chain instead. With a at `0..1`, b at `2..3` and `5..6`, and c at `10..11`:
@@ -106,6 +142,9 @@ To count empty events, use `events.at_least(n)`, which counts each once.
 - Followed within and near within keep exactly those matches of followed by, or of both, whose two parts are within the distance, with the same evidence. Those are the tightest of all the pairs that are that close: each such pair contains a result, and no result contains a smaller such pair.
 - A quotation contains a match of `at_least(n)` exactly when it wholly contains n or more of the list's regions. No smaller part of a match holds n of them. A match's evidence is exactly n different regions of the list, unchanged and in order.
 - A distance or a length is refused exactly when it's negative, and a count exactly when it's below 1. The failure names the right kind of number, and gives yours.
+- A passage lies within the text, and contains the match that is its evidence. It has exactly k more on each side, unless the text stops sooner on that side, and its stretches are that match's. A context of 0 leaves the places and the stretches as they were.
+- A match's passage is left out only if it contains one that's kept, and none that's kept contains a smaller one. A match that's more than k from both edges of the text always gets its own. If no passage is cut off, every match does, in order.
+- `with_context` refuses exactly a negative k, a backward text and a match that isn't wholly within the text, in that order. The failure gives your number, your text or the place of the first such match.
 - The query at the top of this page finds exactly the quotations in which one topic follows the other. Each comes with three of your own stretches: the quotation, and a mention of each topic, in order and inside it.
 - A query for the quotations that have three topics in order finds exactly those, however you group it, if the middle topic has no empty stretch.
 - Widening a to `a.either(b)`, on one side of `followed_by`, loses a match only to a tighter one, unless b and the other side both have empty stretches.
@@ -118,6 +157,7 @@ To count empty events, use `events.at_least(n)`, which counts each once.
 - They say what each operation does with the lists that it's given. What a longer query means is proved only for those named above.
 - They're checked with Int payloads, and the code never looks at a payload. They assume the claims of Stet's own library, such as that its sort is stable.
 - The wording of a failure's message, and of a printed span, is only tested.
+- That the first match's passage is kept, when every passage is the whole text, is only tested.
 - No limit on time or memory is proved. test/large.stet times each call on a million stretches. slow/shapes.stet runs each operation on long lists that match, miss, overlap and run out, with counts, lengths and contexts from 1 to the largest Int, and fails if one exceeds a limit on CPU time. It takes about a minute, so `stet test` leaves it out: run `stet build slow/shapes.stet -o tmp/shapes && tmp/shapes`.
 - The claims have their own definitions of "contains", "follows" and "within a distance". Tests check that those mean what this page says, by examples and by comparing each operation's positions and evidence with a slow model, on every pair of lists that fit in 0..4 and on generated queries.
 
