@@ -134,27 +134,34 @@ To count empty events, use `events.at_least(n)`, which counts each once.
 `stretches()` gives a stretch once for each part that it played. If each step uses the last result twice, as `found = found.inside(chapters.containing(found))` does, that list doubles each time, and 25 steps take gigabytes. Each `at_least(n)` likewise multiplies it by n. The operations stay cheap, since they share their evidence. To filter a list without adding to its evidence, negate twice: `a.not_inside(a.not_inside(b))`, or the same with `not_containing`.
 
 ## What's proved
+### Every result
 - Every list is sorted, and none of its regions contains another.
-- Containing and not containing split a list exactly in two, as do inside and not inside, and each region goes to the right side. Negating twice keeps the same places as `containing` or `inside` does.
 - The evidence for each match lies where the operation says it must, and is made of its inputs' regions, unchanged. `stretches()` gives exactly the original stretches in that evidence.
-- Followed by, both and either miss nothing, and give only the tightest: each possible match contains a result, and no result contains a smaller possible match.
-- No longer than and longer than split a list exactly in two. Each region goes to the right side, with the evidence that it had.
-- Followed within and near within keep exactly those matches of followed by, or of both, whose two parts are within the distance, with the same evidence. Those are the tightest of all the pairs that are that close: each such pair contains a result, and no result contains a smaller such pair.
-- A quotation contains a match of `at_least(n)` exactly when it wholly contains n or more of the list's regions. No smaller part of a match holds n of them. A match's evidence is exactly n different regions of the list, unchanged and in order.
-- A distance or a length is refused exactly when it's negative, and a count exactly when it's below 1. The failure names the right kind of number, and gives yours.
-- A passage lies within the text, and contains the match that is its evidence. It has exactly k more on each side, unless the text stops sooner on that side, and its stretches are that match's. A context of 0 leaves the places and the stretches as they were.
-- A match's passage is left out only if it contains one that's kept, and none that's kept contains a smaller one. A match that's more than k from both edges of the text always gets its own. If no passage is cut off, every match does, in order.
-- `with_context` refuses exactly a negative k, a backward text and a match that isn't wholly within the text, in that order. The failure gives your number, your text or the place of the first such match.
-- The query at the top of this page finds exactly the quotations in which one topic follows the other. Each comes with three of your own stretches: the quotation, and a mention of each topic, in order and inside it.
-- A query for the quotations that have three topics in order finds exactly those, however you group it, if the middle topic has no empty stretch.
-- Widening a to `a.either(b)`, on one side of `followed_by`, loses a match only to a tighter one, unless b and the other side both have empty stretches.
-- When several regions could be the evidence, `containing` and `inside` give the first, and `both` gives the last of each list that fits. Of two in the same place, `a.either(b)` keeps a's, and `tightest` keeps the one that you gave first.
-- `of` fails exactly when a stretch is backward, nested or repeated, and otherwise keeps every stretch. `tightest` fails only for a backward one, and drops only those that contain one that it keeps. It keeps none that contains a smaller one.
-- A failure to make a list names stretches that you gave, and they really are backward or nested, as it says. A backward one is reported ahead of any nesting.
 - Making a list, each operation and `stretches()` always end, and never panic unless memory runs out.
 
+### Each call
+- `of` fails exactly when a stretch is backward, nested or repeated, and otherwise keeps every stretch. `tightest` fails only for a backward stretch. It keeps one stretch for each place that has no smaller stretch within it, and drops the rest.
+- A failure to make a list names stretches that you gave, and they really are backward or nested, as it says. A backward one is reported ahead of any nesting.
+- `containing` and `not_containing` split a list exactly in two, and each region goes to the right side. So do `inside` and `not_inside`, and `no_longer_than` and `longer_than`.
+- `followed_by`, `both` and `either` give all the tightest matches and no others: each possible match contains a result, and no result contains a smaller possible match.
+- `followed_within` and `near_within` keep exactly those matches of `followed_by` and `both` whose two parts are within the distance, with the same evidence. Those are the tightest of all the pairs that are that close.
+- When several regions could be the evidence, `containing` and `inside` give the first, and `both` gives the last of each list that fits. Of two in the same place, `a.either(b)` keeps a's, and `tightest` keeps the one that you gave first.
+- The evidence for a match of `at_least(n)` is exactly n different regions of the list, in order. No smaller part of the match holds n of them.
+- A distance or a length is refused exactly when it's negative, and a count exactly when it's below 1. The failure names the right kind of number, and gives yours.
+- A passage from `with_context(k, text)` lies within the text, and contains the match that is its evidence. It has exactly k more on each side, unless the text stops sooner on that side, and its stretches are that match's. A context of 0 leaves the places and the stretches as they were.
+- A match that's more than k from both edges of the text always gets its own passage. If no passage is cut off, every match does, in order. Otherwise the tightest passages are kept, and each that's left out contains one of those.
+- `with_context` refuses exactly a negative k, a backward text and a match that isn't wholly within the text, in that order. The failure gives your number, your text or the place of the first such match.
+
+### Longer queries
+- The query at the top of this page finds exactly the quotations in which one topic follows the other. Each comes with three of your own stretches: the quotation, and a mention of each topic, in order and inside it.
+- `quotations.containing(a.followed_by(b).followed_by(c))` finds exactly the quotations that have the three topics in order, if b has no empty stretch. The same goes for `a.followed_by(b.followed_by(c))`.
+- `quotations.containing(mentions.at_least(n))` finds exactly the quotations that wholly contain n or more mentions.
+- Putting `a.either(b)` in place of a, in `a.followed_by(c)` or `c.followed_by(a)`, loses a match only to a tighter one, unless b and c both have empty stretches.
+- `a.not_inside(a.not_inside(b))` keeps the same places as `a.inside(b)`. The same goes for `not_containing` and `containing`.
+
 ### Where the proofs stop
-- They say what each operation does with the lists that it's given. What a longer query means is proved only for those named above.
+- They say what each operation does with the lists that it's given. What a longer query means is proved only for those named above. For example, `ships.inside(whales.with_context(k, text))` can miss a ship within k of a whale, if that whale lost its passage at the text's edge.
+- They don't cover comparing regions with `==`, or using them as keys. Those read the evidence too, which can take minutes after `at_least(n)` with a large n, or a query that's built in a loop. Within one list, `span()` is a quick key that no two regions share.
 - They're checked with Int payloads, and the code never looks at a payload. They assume the claims of Stet's own library, such as that its sort is stable.
 - The wording of a failure's message, and of a printed span, is only tested.
 - That the first match's passage is kept, when every passage is the whole text, is only tested.
