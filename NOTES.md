@@ -1,7 +1,7 @@
 # Notes
 
 ## Open questions
-- **Should every match get a passage, even at the edge of the text?** Cutting passages off can make one contain another, and the ticket doesn't say what happens then. In the text `0..100`, context 10 widens `0..5` and `10..30` to `0..15` and `0..40`. Rules 1 and 6 let only `0..15` stay, so that's what I give, though no passage then holds all of `10..30`. Giving both would take a second call, whose result the operations couldn't accept.
+None.
 
 ## What must always hold
 1. Every result is sorted, and none of its regions contains another.
@@ -32,7 +32,7 @@
 - A region's length is its end minus its start. Lengths and distances are exact, even when they're too large for an Int.
 - `at_least(n)` counts each region of its list once, even if it's empty or overlaps another. A match's evidence is exactly its n regions, in the list's order. A list with fewer than n gives an empty list.
 - Regions can be keys of a Set or a Map. Matches of `at_least(n)` from different lists are to be compared by their places and stretches, since `==` may tell them apart by their neighbors.
-- Passages that overlap aren't joined, but one that contains another is dropped. If every passage is the whole text, the first match's is kept.
+- Passages that overlap aren't joined, but one that contains another is dropped, since no result may nest. So a match at the text's edge may get no passage. If every passage is the whole text, the first match's is kept.
 - `with_context` refuses a negative context, then a text that ends before it starts, then the first match that isn't wholly within the text, even one whose passage would be dropped. The first two are refused even on an empty list.
 - A negative distance or length, or a count below 1, is refused, even on an empty list. The failure says which kind of number it was, and gives it.
 - A refusal names one fault, however many the list has. A backward stretch is reported ahead of any nesting.

@@ -51,7 +51,6 @@ test "a context may reach past the ends of Int" {
   expect spans_of(edges.with_context(high, span(low, high))) == [span(low, -1), span(0, high)]
 }
 
-// NOTES.md asks whether this should be so.
 test "of the passages that reach one edge of the text, only the tightest is kept" {
   passages = list("a", [(0, 5), (10, 30), (70, 90), (95, 100)]).with_context(10, span(0, 100))
   expect positions(passages) == "0..15 85..100"
