@@ -165,7 +165,7 @@ To count empty events, use `events.at_least(n)`, which counts each once.
 - They're checked with Int payloads, and the code never looks at a payload. They assume the claims of Stet's own library, such as that its sort is stable.
 - The wording of a failure's message, and of a printed span, is only tested.
 - That the first match's passage is kept, when every passage is the whole text, is only tested.
-- No limit on time or memory is proved. test/large.stet times each call on a million stretches. slow/shapes.stet runs each operation on long lists that match, miss, overlap and run out, with counts, lengths and contexts from 1 to the largest Int, and fails if one exceeds a limit on CPU time. It takes about a minute, so `stet test` leaves it out: run `stet build slow/shapes.stet -o tmp/shapes && tmp/shapes`.
+- No limit on time or memory is proved. test/large.stet times each call on a million stretches. test/shapes.stet runs each operation on lists of 100,000 that match, miss, overlap and run out, with counts, lengths and contexts from 1 to the largest Int, and fails if one exceeds a limit on CPU time. slow/shapes.stet does the same with 500,000. That takes about a minute, so `stet test` leaves it out: run `stet build slow/shapes.stet -o tmp/shapes && tmp/shapes`.
 - The claims have their own definitions of "contains", "follows" and "within a distance". Tests check that those mean what this page says, by examples and by comparing each operation's positions and evidence with a slow model, on every pair of lists that fit in 0..4 and on generated queries.
 
 `stet prove` lists some loop invariants as "Not proved, since this program doesn't build their code". Nothing above rests on an unproved one. That line comes from its passes over demo/main.stet and the scripts in test/ and slow/, which each skip the functions that they don't call. The same run then proves those invariants with the rest of the package, and fails if it can't. `stet prove proved.stet` proves just the package, and prints no such line.
