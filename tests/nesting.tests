@@ -1,0 +1,24 @@
+// README.md's advice on quotations within quotations.
+import ../advice { containing_any, containing_none, inside_any, inside_none }
+import ../regions { Regions }
+import ./helpers { list, positions, reasons }
+
+fn outer_and_inner() -> List<Regions<Text>> {
+  [list("outer", [(0, 100), (160, 190)]), list("inner", [(40, 60)])]
+}
+
+test "the whales that are inside a quotation, and those that aren't" {
+  whales = list("whale", [(10, 15), (45, 50), (200, 205)])
+  quoted = inside_any(whales, outer_and_inner())
+  expect positions(quoted) == "10..15 45..50"
+  expect reasons(quoted) == "inside(whale0, outer0) inside(whale1, outer0)"
+  expect positions(inside_none(whales, outer_and_inner())) == "200..205"
+}
+
+test "the pages that contain a whole quotation, and those that don't" {
+  pages = list("page", [(0, 70), (70, 150), (150, 300)])
+  quoting = containing_any(pages, outer_and_inner())
+  expect positions(quoting) == "0..70 150..300"
+  expect reasons(quoting) == "containing(page0, inner0) containing(page2, outer1)"
+  expect positions(containing_none(pages, outer_and_inner())) == "70..150"
+}
