@@ -1,27 +1,53 @@
 // The ways of asking that README.md recommends. They're here to be tested and proved. Users can't
 // import this file, and copy them from README.md, which tests/readme.tests keeps the same.
-import ./regions { Regions }
+import ./regions { Region, Regions, has_around, has_at, has_within }
 
 pub fn inside_any<T: Owned>(mentions: Regions<T>, depths: [Regions<T>]) -> Regions<T> {
+  claim keeps_places(mentions.items, result.items, mention => is_quoted(mention, depths))
+
   var found = mentions.not_inside(mentions)  // This is empty.
   for depth in depths { found = found.either(mentions.inside(depth)) }
   found
 }
 
 pub fn inside_none<T: Owned>(mentions: Regions<T>, depths: [Regions<T>]) -> Regions<T> {
+  claim keeps_places(mentions.items, result.items, mention => not is_quoted(mention, depths))
+
   var found = mentions.not_inside(mentions)  // This is empty.
   for depth in depths { found = found.either(mentions.not_inside(depth)) }
   found
 }
 
 pub fn containing_any<T: Owned>(pages: Regions<T>, depths: [Regions<T>]) -> Regions<T> {
+  claim keeps_places(pages.items, result.items, page => has_quotation(page, depths))
+
   var found = pages.not_inside(pages)  // This is empty.
   for depth in depths { found = found.either(pages.containing(depth)) }
   found
 }
 
 pub fn containing_none<T: Owned>(pages: Regions<T>, depths: [Regions<T>]) -> Regions<T> {
+  claim keeps_places(pages.items, result.items, page => not has_quotation(page, depths))
+
   var found = pages.not_inside(pages)  // This is empty.
   for depth in depths { found = found.either(pages.not_containing(depth)) }
   found
+}
+
+// What's kept lies at just the places of the wanted regions of the whole.
+pub spec fn keeps_places<T: Owned>(
+  whole: [Region<T>],
+  kept: [Region<T>],
+  is_wanted: fn(Region<T>) -> Bool,
+) -> Bool {
+  (every region in kept { has_at(whole, region.start, region.end) })
+    and every region in whole { has_at(kept, region.start, region.end) == is_wanted(region) }
+}
+
+pub spec fn is_quoted<T: Owned>(mention: Region<T>, depths: [Regions<T>]) -> Bool {
+  any depth in depths { has_around(depth.items, mention.start, mention.end) }
+}
+
+pub spec fn has_quotation<T: Owned>(page: Region<T>, depths: [Regions<T>]) -> Bool {
+  any depth in depths { has_within(depth.items, page.start, page.end) }
 }
