@@ -16,6 +16,8 @@ None.
 10. A quotation contains a match of at least n mentions exactly when it wholly contains n or more of them. No mention is counted twice.
 11. A passage lies within the text, and contains the match that is its evidence. It has exactly k more on each side, unless the text stops sooner on that side.
 12. A context of 0 leaves the places and the original stretches as they were.
+13. Every way of asking that README.md recommends gives what it promises, within the limits stated beside it.
+14. However quotations nest, the recommended queries find each mention either inside one or not, and each page either containing one or not, and on the right side.
 
 ## Other rules
 - An end isn't part of its stretch, and regions that touch follow each other. So `0..5` is followed by `5..9`.

@@ -39,7 +39,7 @@ A stretch runs from `start` up to, but not including, `end`. Its payload is of a
 | `Regions.of(stretches)` | It fails with `:nested(outer, inner)`. |
 | `Regions.tightest(stretches)` | It drops the outer one, or the later of two in the same place. |
 
-To search things that nest, such as quotations within quotations, make a list for each depth, run the query on each, and merge the results with `either`. If you merge the lists first, or use `tightest`, you lose an outer quotation even when it's the only one that matches.
+To search quotations within quotations, see [Things that nest](#things-that-nest).
 
 ## Operations
 Each returns another list, and takes time in proportion to the sizes of its input lists, however large d, k, n or w is: well under a second for a million stretches each.
@@ -61,6 +61,44 @@ Each returns another list, and takes time in proportion to the sizes of its inpu
 | `a.with_context(k, text)` | The tightest passages that run from k before one of a to k after it, cut off at the text's start and end | `:with_context(matched)` |
 
 A list's `items` are its regions, in order. Each has a `start`, an `end` and its `evidence`, which is a tree of the regions that matched, with `:marked(stretch)` at its leaves. `region.stretches()` lists those leaves, in the order that the query names their lists. The evidence is one reason for the match, and not every reason: to get all the mentions in quotations, ask for `mentions.inside(quotations)`.
+
+## Ways of asking
+The functions that are written out below aren't part of the package. Copy the ones that you need into your program.
+
+### Things that nest
+A list can't hold a quotation and one within it, and `tightest` and `either` both drop the outer one. So make a list for each depth. Any other split into lists that `Regions.of` accepts will do too. A mention is inside a quotation if it's inside one at *any* depth, but it's outside them only if it's outside at *every* depth:
+
+```stet
+pub fn inside_any<T: Owned>(mentions: Regions<T>, depths: [Regions<T>]) -> Regions<T> {
+  var found = mentions.not_inside(mentions)  // This is empty.
+  for depth in depths { found = found.either(mentions.inside(depth)) }
+  found
+}
+
+pub fn inside_none<T: Owned>(mentions: Regions<T>, depths: [Regions<T>]) -> Regions<T> {
+  var found = mentions
+  for depth in depths { found = found.not_inside(depth) }
+  found
+}
+
+pub fn containing_any<T: Owned>(pages: Regions<T>, depths: [Regions<T>]) -> Regions<T> {
+  var found = pages.not_inside(pages)  // This is empty.
+  for depth in depths { found = found.either(pages.containing(depth)) }
+  found
+}
+
+pub fn containing_none<T: Owned>(pages: Regions<T>, depths: [Regions<T>]) -> Regions<T> {
+  var found = pages
+  for depth in depths { found = found.not_containing(depth) }
+  found
+}
+```
+
+With `outer` at `0..100`, `inner` at `40..60`, and whales at `10..15` and `200..205`, `inside_any(whales, [outer, inner])` gives `10..15`, and `inside_none` gives `200..205`. Each pair splits its list exactly in two, however the quotations nest.
+
+To find the quotations themselves, ask of each depth and keep the results apart, as in `depths.map(depth => depth.containing(whales))`. You can pass those as `depths` above. Merging them would drop an outer match that holds an inner one.
+
+**Other queries see one depth at a time, and merging their results doesn't mend that.** In particular, `at_least` can't count quotations across depths. The chapter `0..150` holds both of the quotations above, but `at_least(2)` finds nothing there, whether you merge before it or after.
 
 ### How near, and how often
 ```stet
@@ -158,6 +196,10 @@ To count empty events, use `events.at_least(n)`, which counts each once.
 - `quotations.containing(mentions.at_least(n))` finds exactly the quotations that wholly contain n or more mentions.
 - Putting `a.either(b)` in place of a, in `a.followed_by(c)` or `c.followed_by(a)`, loses a match only to a tighter one, unless b and c both have empty stretches.
 - `a.not_inside(a.not_inside(b))` keeps the same places as `a.inside(b)`. The same goes for `not_containing` and `containing`.
+
+### The functions to copy
+advice.stet has these with their claims, and a test checks that this page shows the same code.
+- However quotations nest, `inside_any` gives exactly the places of the mentions that are inside one, and `inside_none` those of the rest. The same goes for pages, with `containing_any` and `containing_none`.
 
 ### Where the proofs stop
 - They say what each operation does with the lists that it's given. What a longer query means is proved only for those named above. For example, `ships.inside(whales.with_context(k, text))` can miss a ship within k of a whale, if that whale lost its passage at the text's edge.

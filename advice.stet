@@ -13,8 +13,8 @@ pub fn inside_any<T: Owned>(mentions: Regions<T>, depths: [Regions<T>]) -> Regio
 pub fn inside_none<T: Owned>(mentions: Regions<T>, depths: [Regions<T>]) -> Regions<T> {
   claim keeps_places(mentions.items, result.items, mention => not is_quoted(mention, depths))
 
-  var found = mentions.not_inside(mentions)  // This is empty.
-  for depth in depths { found = found.either(mentions.not_inside(depth)) }
+  var found = mentions
+  for depth in depths { found = found.not_inside(depth) }
   found
 }
 
@@ -29,8 +29,8 @@ pub fn containing_any<T: Owned>(pages: Regions<T>, depths: [Regions<T>]) -> Regi
 pub fn containing_none<T: Owned>(pages: Regions<T>, depths: [Regions<T>]) -> Regions<T> {
   claim keeps_places(pages.items, result.items, page => not has_quotation(page, depths))
 
-  var found = pages.not_inside(pages)  // This is empty.
-  for depth in depths { found = found.either(pages.not_containing(depth)) }
+  var found = pages
+  for depth in depths { found = found.not_containing(depth) }
   found
 }
 

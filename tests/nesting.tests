@@ -22,3 +22,21 @@ test "the pages that contain a whole quotation, and those that don't" {
   expect reasons(quoting) == "containing(page0, inner0) containing(page2, outer1)"
   expect positions(containing_none(pages, outer_and_inner())) == "70..150"
 }
+
+test "a query's results for each depth are kept apart, and can be used as depths" {
+  whales = list("whale", [(45, 50)])
+  about_whales = outer_and_inner().map(depth => depth.containing(whales))
+  expect about_whales.map(positions) == ["0..100", "40..60"]
+  expect positions(inside_any(list("ship", [(5, 9), (170, 174)]), about_whales)) == "5..9"
+
+  // Merging them drops the outer one.
+  expect positions(about_whales[0].either(about_whales[1])) == "40..60"
+}
+
+test "at least counts the quotations of one depth, and can't count across depths" {
+  (chapters, depths) = (list("chapter", [(0, 150), (150, 300)]), outer_and_inner())
+  pairs = depths.map(depth => depth.at_least(2))
+  expect pairs.map(positions) == ["0..190", ""]
+  expect positions(containing_any(chapters, pairs)) == ""
+  expect positions(chapters.containing(depths[0].either(depths[1]).at_least(2))) == ""
+}

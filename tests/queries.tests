@@ -15,7 +15,7 @@ test "the quotations in which one topic follows the other" {
   expect payloads(found.items[1]) == "quotation2 whale3 sea3 chapter1"
 }
 
-test "nested quotations are searched a depth at a time, and merged afterward" {
+test "merging nested quotations before a query loses one that merging afterward keeps" {
   (outer, inner) = (list("outer", [(0, 50), (60, 99)]), list("inner", [(10, 20), (70, 80)]))
   topics = list("whale", [(2, 3), (72, 73)]).followed_by(list("sea", [(30, 31), (75, 76)]))
   expect positions(outer.containing(topics).either(inner.containing(topics))) == "0..50 70..80"

@@ -4,6 +4,7 @@ import ../regions { Regions, Span, Stretch }
 import ./helpers { list, positions }
 
 const readme: [u8] = embed "../README.md"
+const advice: [u8] = embed "../advice.stet"
 const this_file: [u8] = embed "readme.tests"
 
 // The lines of some code, with no indentation and none that's blank.
@@ -12,8 +13,19 @@ fn bare(code: Str) -> Text {
   "\n{lines.join("\n")}\n"
 }
 
+// README.md leaves out a function's claims, which end at a blank line.
+fn without_claims(code: Str) -> Text {
+  var kept = "", is_claim = false
+  for line in code.lines() {
+    is_claim = line.starts_with("  claim ") or (is_claim and not line.is_blank())
+    if not is_claim { kept.add("{line}\n") }
+  }
+
+  kept
+}
+
 test "all of README.md's code is code that the tests run" {
-  tested = bare(this_file.utf8_lossy())
+  tested = bare(this_file.utf8_lossy() + without_claims(advice.utf8_lossy()))
   page = readme.utf8_lossy()
   blocks = page.split_text("```stet\n").list()
   expect blocks.size > 1
