@@ -34,6 +34,14 @@ pub fn containing_none<T: Owned>(pages: Regions<T>, depths: [Regions<T>]) -> Reg
   found
 }
 
+pub fn either_near<T: Owned>(a: Regions<T>, b: Regions<T>, seas: Regions<T>, d: Int) -> Regions<T> {
+  a.either(b).near_within(seas, d)
+}
+
+pub fn either_then<T: Owned>(a: Regions<T>, b: Regions<T>, seas: Regions<T>, d: Int) -> Regions<T> {
+  a.either(b).followed_within(seas, d)
+}
+
 // What's kept lies at just the places of the wanted regions of the whole.
 pub spec fn keeps_places<T: Owned>(
   whole: [Region<T>],
