@@ -30,7 +30,7 @@ None.
 - Of two matches in one place, one is kept. `a.either(b)` keeps a's.
 - The second list of `not_containing` or `not_inside` adds nothing to the evidence, and nor does a limit on length.
 - The distance between two regions runs from the earlier one's end to the later one's start. It's 0 if they touch or overlap, or one contains the other.
-- Distance is measured between the regions that the two lists hold. A match that an earlier step dropped plays no part.
+- Distance is measured between the regions that the two lists hold. A match that an earlier step dropped plays no part. That includes a name that `either` dropped for a shorter one within it.
 - A region's length is its end minus its start. Lengths and distances are exact, even when they're too large for an Int.
 - `at_least(n)` counts each region of its list once, even if it's empty or overlaps another. A match's evidence is exactly its n regions, in the list's order. A list with fewer than n gives an empty list.
 - Regions can be keys of a Set or a Map. Matches of `at_least(n)` from different lists are to be compared by their places and stretches, since `==` may tell them apart by their neighbors.

@@ -117,6 +117,23 @@ A negative distance or length, or a count below 1, fails with a `BadNumber`, eve
 
 Neighboring matches of `at_least(n)` share their storage, and `==` sees that. So the same n regions, counted in two different lists, may give matches that aren't equal. To compare those, or use them as keys, go by their `span()` and `stretches()`.
 
+### Synonyms
+**Merging two names before you ask about a distance can lose a match.** `either` drops a name that contains the other, and the shorter one may be farther away. "Whale ship" at `0..10` is within 5 of "sea" at `14..17`, but "whale" at `0..5` isn't. So `phrases.either(whales).near_within(seas, 5)` gives nothing, and nor does `followed_within`. Ask for each name, and merge last. Both of these give `0..17`:
+
+```stet
+pub fn either_near<T: Owned>(a: Regions<T>, b: Regions<T>, seas: Regions<T>, d: Int) -> Regions<T> {
+  a.near_within(seas, d).either(b.near_within(seas, d))
+}
+
+pub fn either_then<T: Owned>(a: Regions<T>, b: Regions<T>, seas: Regions<T>, d: Int) -> Regions<T> {
+  a.followed_within(seas, d).either(b.followed_within(seas, d))
+}
+```
+
+A match then gives way only to a tighter one within it, as `0..17` would to `6..17` if the other name were "ship" at `6..10`.
+
+Merge last, too, wherever else the longer name's extent matters: to search around a name with `with_context`, to ask what it contains or what's inside it, or to ask if it's `longer_than` some length. Names that contain one another are [things that nest](#things-that-nest), so use `inside_none` for what's inside neither.
+
 ### Printing matches with their context
 ```stet
 import text/regions { Regions, Span, Stretch }
@@ -194,12 +211,13 @@ To count empty events, use `events.at_least(n)`, which counts each once.
 - The query at the top of this page finds exactly the quotations in which one topic follows the other. Each comes with three of your own stretches: the quotation, and a mention of each topic, in order and inside it.
 - `quotations.containing(a.followed_by(b).followed_by(c))` finds exactly the quotations that have the three topics in order, if b has no empty stretch. The same goes for `a.followed_by(b.followed_by(c))`.
 - `quotations.containing(mentions.at_least(n))` finds exactly the quotations that wholly contain n or more mentions.
-- Putting `a.either(b)` in place of a, in `a.followed_by(c)` or `c.followed_by(a)`, loses a match only to a tighter one, unless b and c both have empty stretches.
+- Putting `a.either(b)` in place of a, in `a.followed_by(c)` or `c.followed_by(a)`, loses a match only to a tighter one, unless b and c both have empty stretches. That doesn't hold with a distance.
 - `a.not_inside(a.not_inside(b))` keeps the same places as `a.inside(b)`. The same goes for `not_containing` and `containing`.
 
 ### The functions to copy
-advice.stet has these with their claims, and a test checks that this page shows the same code.
+These are proved as they stand in advice.stet, and a test checks that this page shows the same code.
 - However quotations nest, `inside_any` gives exactly the places of the mentions that are inside one, and `inside_none` those of the rest. The same goes for pages, with `containing_any` and `containing_none`.
+- `either_near` and `either_then` give only pairs of a name and a sea that are within the distance, and in order for `either_then`. Every such pair, of either name, is a match or contains one.
 
 ### Where the proofs stop
 - They say what each operation does with the lists that it's given. What a longer query means is proved only for those named above. For example, `ships.inside(whales.with_context(k, text))` can miss a ship within k of a whale, if that whale lost its passage at the text's edge.

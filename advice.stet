@@ -1,6 +1,6 @@
 // The ways of asking that README.md recommends. They're here to be tested and proved. Users can't
 // import this file, and copy them from README.md, which tests/readme.tests keeps the same.
-import ./regions { Region, Regions, are_close, has_around, has_at, has_within, in_order, lists }
+import ./regions { Region, Regions, are_close, has_around, has_at, has_within, lists }
 
 pub fn inside_any<T: Owned>(mentions: Regions<T>, depths: [Regions<T>]) -> Regions<T> {
   claim keeps_places(mentions.items, result.items, mention => is_quoted(mention, depths))
@@ -37,16 +37,6 @@ pub fn containing_none<T: Owned>(pages: Regions<T>, depths: [Regions<T>]) -> Reg
 pub fn either_near<T: Owned>(a: Regions<T>, b: Regions<T>, seas: Regions<T>, d: Int) -> Regions<T> {
   claim succeeds == (d >= 0)
   claim if succeeds {
-    every name in a.items + b.items {
-      every sea in seas.items {
-        if are_close(name, sea, d) {
-          has_within(result.items, min(name.start, sea.start), max(name.end, sea.end))
-        }
-      }
-    }
-  }
-
-  claim if succeeds {
     every found in result.items {
       found.evidence is :both(name, sea)
         and lists(a.items + b.items, name)
@@ -55,21 +45,11 @@ pub fn either_near<T: Owned>(a: Regions<T>, b: Regions<T>, seas: Regions<T>, d: 
     }
   }
 
-  a.either(b).near_within(seas, d)
+  a.near_within(seas, d).either(b.near_within(seas, d))
 }
 
 pub fn either_then<T: Owned>(a: Regions<T>, b: Regions<T>, seas: Regions<T>, d: Int) -> Regions<T> {
   claim succeeds == (d >= 0)
-  claim if succeeds {
-    every name in a.items + b.items {
-      every sea in seas.items {
-        if in_order(name, sea) and are_close(name, sea, d) {
-          has_within(result.items, name.start, sea.end)
-        }
-      }
-    }
-  }
-
   claim if succeeds {
     every found in result.items {
       found.evidence is :followed_by(name, sea)
@@ -79,7 +59,7 @@ pub fn either_then<T: Owned>(a: Regions<T>, b: Regions<T>, seas: Regions<T>, d: 
     }
   }
 
-  a.either(b).followed_within(seas, d)
+  a.followed_within(seas, d).either(b.followed_within(seas, d))
 }
 
 // What's kept lies at just the places of the wanted regions of the whole.

@@ -1,4 +1,5 @@
 // Laws about several calls. This file is only here for its proofs, and users can't import it.
+import ./advice
 import ./regions {
   Region, Regions, Span, Stretch, all_given, are_close, encloses, has_at, has_within, in_order,
   is_widened_from, lists,
@@ -250,6 +251,38 @@ pub proof fn widening_loses_no_match(a: Regions<Int>, b: Regions<Int>, c: Region
 
   claim loses_none(a.either(b).followed_by(c), a.followed_by(c))
   claim loses_none(c.followed_by(a.either(b)), c.followed_by(a))
+}
+
+// With a distance, that takes asking for each name first, as README.md's advice does.
+pub proof fn a_synonym_loses_no_close_pair(
+  a: Regions<Int>,
+  b: Regions<Int>,
+  seas: Regions<Int>,
+  distance: Int,
+) {
+  require distance >= 0
+
+  spec near = advice.either_near(a, b, seas, distance).items
+  spec followed = advice.either_then(a, b, seas, distance).items
+
+  claim every name in a.items + b.items {
+    every sea in seas.items {
+      if are_close(name, sea, distance) {
+        has_within(near, min(name.start, sea.start), max(name.end, sea.end))
+      }
+    }
+  }
+
+  claim every name in a.items + b.items {
+    every sea in seas.items {
+      if in_order(name, sea) and are_close(name, sea, distance) {
+        has_within(followed, name.start, sea.end)
+      }
+    }
+  }
+
+  near_within_gives_the_tightest_close_pairs(a, seas, distance)
+  near_within_gives_the_tightest_close_pairs(b, seas, distance)
 }
 
 pub spec fn count_between(mentions: [Region<Int>], start: Int, end: Int) -> Int {
