@@ -1,6 +1,6 @@
 // The ways of asking that README.md recommends. They're here to be tested and proved. Users can't
 // import this file, and copy them from README.md, which tests/readme.tests keeps the same.
-import ./regions { Region, Regions, are_close, has_around, has_at, has_within, lists }
+import ./regions { Region, Regions, Span, are_close, has_around, has_at, has_within, lists }
 
 pub fn inside_any<T: Owned>(mentions: Regions<T>, depths: [Regions<T>]) -> Regions<T> {
   claim keeps_places(mentions.items, result.items, mention => is_quoted(mention, depths))
@@ -60,6 +60,16 @@ pub fn either_then<T: Owned>(a: Regions<T>, b: Regions<T>, seas: Regions<T>, d: 
   }
 
   a.followed_within(seas, d).either(b.followed_within(seas, d))
+}
+
+pub fn around_each<T: Owned>(matches: Regions<T>, k: Int, text: Span) -> Regions<T> {
+  matches.with_context(k, Span { start: text.start - k, end: text.end + k })
+}
+
+pub fn print_around_each<T: Owned>(matches: Regions<T>, k: Int, book: Str) {
+  for passage in around_each(matches, k, Span { start: 0, end: book.size }).items {
+    Console.print(book.bytes[max(passage.start, 0)..min(passage.end, book.size)].utf8_lossy())
+  }
 }
 
 // What's kept lies at just the places of the wanted regions of the whole.
