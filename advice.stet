@@ -1,6 +1,9 @@
 // The ways of asking that README.md recommends. They're here to be tested and proved. Users can't
 // import this file, and copy them from README.md, which tests/readme.tests keeps the same.
-import ./regions { Region, Regions, Span, are_close, has_around, has_at, has_within, lists }
+import ./regions {
+  Region, Regions, Span, are_close, has_around, has_at, has_within, is_in_text, is_widened_from,
+  lists, passage_end, passage_start,
+}
 
 pub fn inside_any<T: Owned>(mentions: Regions<T>, depths: [Regions<T>]) -> Regions<T> {
   claim keeps_places(mentions.items, result.items, mention => is_quoted(mention, depths))
@@ -63,10 +66,25 @@ pub fn either_then<T: Owned>(a: Regions<T>, b: Regions<T>, seas: Regions<T>, d: 
 }
 
 pub fn around_each<T: Owned>(matches: Regions<T>, k: Int, text: Span) -> Regions<T> {
+  claim succeeds
+    == (k >= 0
+      and text.start <= text.end
+      and every matched in matches.items { is_in_text(matched, text) })
+  claim if succeeds {
+    result.items.size == matches.items.size and every at, passage in result.items {
+      is_widened_from(passage, matches.items[at])
+        and max(passage.start, text.start) == passage_start(matches.items[at], k, text)
+        and min(passage.end, text.end) == passage_end(matches.items[at], k, text)
+    }
+  }
+
   matches.with_context(k, Span { start: text.start - k, end: text.end + k })
 }
 
 pub fn print_around_each<T: Owned>(matches: Regions<T>, k: Int, book: Str) {
+  claim never panics except [Console.print]
+  claim if fails { Console.print never called }
+
   for passage in around_each(matches, k, Span { start: 0, end: book.size }).items {
     Console.print(book.bytes[max(passage.start, 0)..min(passage.end, book.size)].utf8_lossy())
   }

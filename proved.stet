@@ -388,3 +388,15 @@ pub proof fn loses_no_match_away_from_the_edges(a: Regions<Int>, context: Int, t
     }
   }
 }
+
+// No context is too large for README.md's way to give every match a passage, within the limit that
+// it states. Only a function can claim not to panic.
+pub fn any_context_fits(matches: Regions<Int>, k: Int, text: Span) {
+  proved require (-3_000_000_000_000_000_000 <= text.start
+      and text.end <= 3_000_000_000_000_000_000)
+    or (Int.min_value() <= text.start - k and text.end + k <= Int.max_value())
+
+  claim never panics
+
+  _ = advice.around_each(matches, k, text)
+}
