@@ -161,13 +161,33 @@ What's cut from one side isn't added to the other, and passages that overlap are
 
 It fails with a `BadContext`, for the first of these that applies: `:negative_context(k)`, `:backward_text(text)`, or `:outside_text(span)` with the first match that isn't wholly within the text. The first two are refused even on an empty list.
 
-**A match within k of the text's start or end may get no passage.** Passages that reach the same edge contain one another, and only the tightest is kept. In the text `0..100`, context 10 gives just `0..15` for matches at `0..5` and `10..30`. If every passage is the whole text, the first match's is kept. To print or search around every match, give a text that's k longer on each side, and cut each passage as you print it:
+**A match within k of the text's start or end may get no passage.** Passages that reach the same edge contain one another, and only the tightest is kept. In the text `0..100`, context 10 gives just `0..15` for matches at `0..5` and `10..30`. If every passage is the whole text, the first match's is kept. So `ships.inside(passages)` can miss a ship that's within k of a whale.
+
+### Printing or searching around every match
+Let the passages run past the text's edges, and cut each as you print it:
 
 ```stet
-for passage in whales.with_context(k, Span { start: -k, end: book.size + k }).items {
-  Console.print(book.bytes[max(passage.start, 0)..min(passage.end, book.size)].utf8_lossy())
+pub fn around_each<T: Owned>(matches: Regions<T>, k: Int, text: Span) -> Regions<T> {
+  // This refuses a bad context, text or match.
+  _ = matches.with_context(k, text)
+
+  // A context that's as long as the text already reaches all of it.
+  reach = Int(min(i128(text.end) - text.start, k))
+  matches.with_context(reach, Span { start: text.start - reach, end: text.end + reach })
+}
+
+pub fn print_around_each<T: Owned>(matches: Regions<T>, k: Int, book: Str) {
+  for passage in around_each(matches, k, Span { start: 0, end: book.size }).items {
+    Console.print(book.bytes[max(passage.start, 0)..min(passage.end, book.size)].utf8_lossy())
+  }
 }
 ```
+
+Each match gets its own passage, in order. Both functions refuse just what `with_context` does, before anything is printed. `print_around_each` takes any book and any k, and the largest k prints the whole book for each match.
+
+`ships.inside(around_each(whales, k, text))` finds the ships that lie wholly within k of a whale. In the text `0..1000`, with whales at `2..7` and `40..45`, context 50 finds a ship at `60..64`, but not one at `92..96`. There are two limits:
+- Only the part of a passage that's within the text has a meaning, so the ships must lie within the text too.
+- The widened text must fit in an Int, or `around_each` panics. It does for any k if the text lies within ±3 × 10^18. A text beyond that needs k to spare at each end of Int.
 
 ### Chains with a distance on each link
 Distance is measured between the regions that the two lists hold. A match that an earlier step dropped as not the tightest plays no part, so a chain with a distance on each link can miss a looser chain. Limit the length of the whole chain instead. With a at `0..1`, b at `2..3` and `5..6`, and c at `10..11`:
@@ -218,6 +238,7 @@ To count empty events, use `events.at_least(n)`, which counts each once.
 These are proved as they stand in advice.stet, and a test checks that this page shows the same code.
 - However quotations nest, `inside_any` gives exactly the places of the mentions that are inside one, and `inside_none` those of the rest. The same goes for pages, with `containing_any` and `containing_none`.
 - `either_near` and `either_then` give only pairs of a name and a sea that are within the distance, and in order for `either_then`. Every such pair, of either name, is a match or contains one.
+- `around_each` gives every match its own passage, in order, and the part that's in the text has exactly k more on each side, unless the text stops sooner. It fails exactly when `with_context` does, and never panics within its stated limit. `print_around_each` never panics, and prints nothing if it fails. What it prints, and what the failure says, are only tested.
 
 ### Where the proofs stop
 - They say what each operation does with the lists that it's given. What a longer query means is proved only for those named above. For example, `ships.inside(whales.with_context(k, text))` can miss a ship within k of a whale, if that whale lost its passage at the text's edge.

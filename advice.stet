@@ -78,11 +78,16 @@ pub fn around_each<T: Owned>(matches: Regions<T>, k: Int, text: Span) -> Regions
     }
   }
 
-  matches.with_context(k, Span { start: text.start - k, end: text.end + k })
+  // This refuses a bad context, text or match.
+  _ = matches.with_context(k, text)
+
+  // A context that's as long as the text already reaches all of it.
+  reach = Int(min(i128(text.end) - text.start, k))
+  matches.with_context(reach, Span { start: text.start - reach, end: text.end + reach })
 }
 
 pub fn print_around_each<T: Owned>(matches: Regions<T>, k: Int, book: Str) {
-  claim never panics except [Console.print]
+  claim never panics
   claim if fails { Console.print never called }
 
   for passage in around_each(matches, k, Span { start: 0, end: book.size }).items {

@@ -25,3 +25,18 @@ test "a match outside the book is refused, and nothing is printed" {
   expect print_around_each(whales, 20, book) fails :outside_text(Span { start: 60, end: 65 })
   expect Console.out.is_empty()
 }
+
+test "every match is printed, with its context cut off at the book's edges" {
+  print_around_each(list("whale", [(2, 7), (11, 16)]), 12, "A whale, a whale!")
+  print_around_each(list("word", [(0, 1), (2, 7), (47, 50), (51, 55)]), 6, book)
+  expect Console.out.utf8_lossy().lines() == [
+    "A whale, a whale!", "A whale, a whale!", "A whale", "A whale! The ", "under the ship.",
+    "r the ship.",
+  ]
+}
+
+test "a vast text takes any context that leaves it within Int" {
+  (far, k) = each((3_000_000_000_000_000_000, Int.max_value()), (Int.max_value() - 5, 5))
+  events = list("event", [(-far, -far), (1 - far, 1 - far), (far - 1, far - 1), (far, far)])
+  expect around_each(events, k, Span { start: -far, end: far }).items.size == 4
+}

@@ -119,12 +119,3 @@ test "the example of a chain" {
   expect positions(linked) == ""
   expect positions(whole) == "0..11"
 }
-
-test "a text that's longer on each side gives every match a passage" {
-  (book, whales, k) = ("A whale, a whale!", list("whale", [(2, 7), (11, 16)]), 12)
-  for passage in whales.with_context(k, Span { start: -k, end: book.size + k }).items {
-    Console.print(book.bytes[max(passage.start, 0)..min(passage.end, book.size)].utf8_lossy())
-  }
-
-  expect Console.out.utf8_lossy() == "{book}\n{book}\n"
-}
