@@ -95,6 +95,16 @@ pub fn print_around_each<T: Owned>(matches: Regions<T>, k: Int, book: Str) {
   }
 }
 
+pub fn at_least_near<T: Owned>(
+  n: Int,
+  whales: Regions<T>,
+  seas: Regions<T>,
+  d: Int,
+  _text: Span,
+) -> Regions<T> {
+  whales.near_within(seas, d).at_least(n)
+}
+
 // What's kept lies at just the places of the wanted regions of the whole.
 pub spec fn keeps_places<T: Owned>(
   whole: [Region<T>],

@@ -1,0 +1,22 @@
+// README.md's advice on counting the whales that are near a sea.
+import ../advice { at_least_near }
+import ../regions { Span }
+import ./helpers { list, payloads, positions }
+
+const text = Span { start: 0, end: 1000 }
+
+test "a lone whale between two seas makes two pairs, but isn't two whales" {
+  (whales, seas) = (list("whale", [(10, 15)]), list("sea", [(0, 3), (20, 23)]))
+  expect positions(at_least_near(2, whales, seas, 10, text)) == ""
+
+  two_pairs = whales.near_within(seas, 10).at_least(2)
+  expect positions(two_pairs) == "0..23"
+  expect payloads(two_pairs.items[0]) == "whale0 sea0 whale0 sea1"
+}
+
+test "just the whales that lie wholly within the distance are counted" {
+  whales = list("whale", [(10, 15), (25, 30), (100, 105)])
+  seas = list("sea", [(0, 3), (20, 23)])
+  expect positions(at_least_near(2, whales, seas, 10, text)) == "10..30"
+  expect positions(at_least_near(2, whales, seas, 9, text)) == ""
+}
