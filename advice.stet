@@ -66,10 +66,7 @@ pub fn either_then<T: Owned>(a: Regions<T>, b: Regions<T>, seas: Regions<T>, d: 
 }
 
 pub fn around_each<T: Owned>(matches: Regions<T>, k: Int, text: Span) -> Regions<T> {
-  claim succeeds
-    == (k >= 0
-      and text.start <= text.end
-      and every matched in matches.items { is_in_text(matched, text) })
+  claim succeeds == can_widen(matches.items, k, text)
   claim if succeeds {
     result.items.size == matches.items.size and every at, passage in result.items {
       is_widened_from(passage, matches.items[at])
@@ -100,8 +97,10 @@ pub fn at_least_near<T: Owned>(
   whales: Regions<T>,
   seas: Regions<T>,
   d: Int,
-  _text: Span,
+  text: Span,
 ) -> Regions<T> {
+  claim succeeds == (n >= 1 and can_widen(seas.items, d, text))
+
   whales.near_within(seas, d).at_least(n)
 }
 
@@ -121,4 +120,8 @@ pub spec fn is_quoted<T: Owned>(mention: Region<T>, depths: [Regions<T>]) -> Boo
 
 pub spec fn has_quotation<T: Owned>(page: Region<T>, depths: [Regions<T>]) -> Bool {
   any depth in depths { has_within(depth.items, page.start, page.end) }
+}
+
+pub spec fn can_widen<T: Owned>(matches: [Region<T>], k: Int, text: Span) -> Bool {
+  k >= 0 and text.start <= text.end and every matched in matches { is_in_text(matched, text) }
 }

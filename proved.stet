@@ -2,7 +2,7 @@
 import ./advice
 import ./regions {
   Region, Regions, Span, Stretch, all_given, are_close, encloses, has_at, has_within, in_order,
-  is_widened_from, lists,
+  is_in_text, is_widened_from, lists,
 }
 
 // Each region of the whole is in exactly one part, and the parts have no others.
@@ -337,6 +337,32 @@ proof fn count_in_a_row(mentions: [Region<Int>], start: Int, end: Int, from: Int
 
   if mentions.size > 0 {
     count_in_a_row(mentions[..mentions.size - 1], start, end, from, to)
+  }
+}
+
+pub spec fn is_wholly_near(whale: Region<Int>, seas: [Region<Int>], distance: Int) -> Bool {
+  any sea in seas {
+    sea.start - distance <= whale.start and whale.end <= sea.end + distance
+  }
+}
+
+// By README.md's advice, there's a match between any two positions exactly when enough different
+// whales there are near a sea, however many seas each is near.
+pub proof fn counts_each_near_whale_once(
+  count: Int,
+  whales: Regions<Int>,
+  seas: Regions<Int>,
+  distance: Int,
+  text: Span,
+  start: Int,
+  end: Int,
+) {
+  require every whale in whales.items { is_in_text(whale, text) }
+
+  spec near = whales.items.filter(whale => is_wholly_near(whale, seas.items, distance))
+
+  claim if advice.at_least_near(count, whales, seas, distance, text) returns found {
+    has_within(found.items, start, end) == (count_between(near, start, end) >= count)
   }
 }
 
