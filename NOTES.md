@@ -13,7 +13,7 @@ None.
 7. A refusal names stretches, a match, a text or a number that I gave, and they have the fault that it says they have.
 8. Every call ends without a panic, and an operation's work is in proportion to the sizes of its input lists, however large its distance, length, count or context is.
 9. A limit on distance only removes matches. It keeps exactly those of followed by, or of both, whose two parts are within the distance, with the same evidence.
-10. A quotation contains a match of at least n mentions exactly when it wholly contains n or more of them. No mention is counted twice.
+10. A quotation contains a match of at least n of a list exactly when it wholly contains n or more of that list's regions. No region is counted twice, so in a list of mentions no mention is.
 11. A passage lies within the text, and contains the match that is its evidence. It has exactly k more on each side, unless the text stops sooner on that side.
 12. A context of 0 leaves the places and the original stretches as they were.
 13. Every way of asking that README.md recommends gives what it promises, within the limits stated beside it.
@@ -32,7 +32,7 @@ None.
 - The distance between two regions runs from the earlier one's end to the later one's start. It's 0 if they touch or overlap, or one contains the other.
 - Distance is measured between the regions that the two lists hold. A match that an earlier step dropped plays no part. That includes a name that `either` dropped for a shorter one within it.
 - A region's length is its end minus its start. Lengths and distances are exact, even when they're too large for an Int.
-- `at_least(n)` counts each region of its list once, even if it's empty or overlaps another. A match's evidence is exactly its n regions, in the list's order. A list with fewer than n gives an empty list.
+- `at_least(n)` counts each region of its list once, even if it's empty or overlaps another. It doesn't count the stretches behind them, so two matches of an earlier step count as two even if they share a mention. A match's evidence is exactly its n regions, in the list's order. A list with fewer than n gives an empty list.
 - Regions can be keys of a Set or a Map. Matches of `at_least(n)` from different lists are to be compared by their places and stretches, since `==` may tell them apart by their neighbors.
 - Passages that overlap aren't joined, but one that contains another is dropped, since no result may nest. So a match at the text's edge may get no passage. If every passage is the whole text, the first match's is kept.
 - `with_context` refuses a negative context, then a text that ends before it starts, then the first match that isn't wholly within the text, even one whose passage would be dropped. The first two are refused even on an empty list.

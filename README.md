@@ -189,6 +189,23 @@ Each match gets its own passage, in order. Both functions refuse just what `with
 - Only the part of a passage that's within the text has a meaning, so the ships must lie within the text too.
 - The widened text must fit in an Int, or `around_each` panics. It does for any k if the text lies within ±3 × 10^18. A text beyond that needs k to spare at each end of Int.
 
+### Counting the whales that are near a sea
+**`at_least(n)` counts the regions of the list that you call it on, and not the stretches behind them.** After `near_within`, `followed_within`, `both` or `followed_by`, those regions are pairs, and two pairs can share a mention. So can two matches of an earlier `at_least`. A lone whale at `10..15`, between seas at `0..3` and `20..23`, makes two pairs, so `whales.near_within(seas, 10).at_least(2)` gives `0..23`. To count whales, narrow the list of whales, with `around_each` from above:
+
+```stet
+pub fn at_least_near<T: Owned>(
+  n: Int,
+  whales: Regions<T>,
+  seas: Regions<T>,
+  d: Int,
+  text: Span,
+) -> Regions<T> {
+  whales.inside(around_each(seas, d, text)).at_least(n)
+}
+```
+
+That gives nothing for the lone whale, and `10..30` once there's another at `25..30`. A whale counts once if it lies *wholly* within d of a sea: it starts at most d before that sea starts, and ends at most d after it ends. `near_within` asks less, since it measures to the whale's nearer end. Each whale may be near a different sea, however far apart they are. The two limits of searching with `around_each` apply here too.
+
 ### Chains with a distance on each link
 Distance is measured between the regions that the two lists hold. A match that an earlier step dropped as not the tightest plays no part, so a chain with a distance on each link can miss a looser chain. Limit the length of the whole chain instead. With a at `0..1`, b at `2..3` and `5..6`, and c at `10..11`:
 
@@ -230,7 +247,7 @@ To count empty events, use `events.at_least(n)`, which counts each once.
 ### Longer queries
 - The query at the top of this page finds exactly the quotations in which one topic follows the other. Each comes with three of your own stretches: the quotation, and a mention of each topic, in order and inside it.
 - `quotations.containing(a.followed_by(b).followed_by(c))` finds exactly the quotations that have the three topics in order, if b has no empty stretch. The same goes for `a.followed_by(b.followed_by(c))`.
-- `quotations.containing(mentions.at_least(n))` finds exactly the quotations that wholly contain n or more mentions.
+- `quotations.containing(mentions.at_least(n))` finds exactly the quotations that wholly contain n or more regions of `mentions`.
 - Putting `a.either(b)` in place of a, in `a.followed_by(c)` or `c.followed_by(a)`, loses a match only to a tighter one, unless b and c both have empty stretches. That doesn't hold with a distance.
 - `a.not_inside(a.not_inside(b))` keeps the same places as `a.inside(b)`. The same goes for `not_containing` and `containing`.
 
@@ -239,6 +256,7 @@ These are proved as they stand in advice.stet, and a test checks that this page 
 - However quotations nest, `inside_any` gives exactly the places of the mentions that are inside one, and `inside_none` those of the rest. The same goes for pages, with `containing_any` and `containing_none`.
 - `either_near` and `either_then` give only pairs of a name and a sea that are within the distance, and in order for `either_then`. Every such pair, of either name, is a match or contains one.
 - `around_each` gives every match its own passage, in order, and the part that's in the text has exactly k more on each side, unless the text stops sooner. It fails exactly when `with_context` does, and never panics within its stated limit. `print_around_each` never panics, and prints nothing if it fails. What it prints, and what the failure says, are only tested.
+- If the whales lie within the text, any part of it holds a match of `at_least_near` exactly when it holds n or more different whales that each lie wholly within d of a sea. It fails only if n is below 1, or `around_each` fails.
 
 ### Where the proofs stop
 - They say what each operation does with the lists that it's given. What a longer query means is proved only for those named above. For example, `ships.inside(whales.with_context(k, text))` can miss a ship within k of a whale, if that whale lost its passage at the text's edge.

@@ -101,7 +101,7 @@ pub fn at_least_near<T: Owned>(
 ) -> Regions<T> {
   claim succeeds == (n >= 1 and can_widen(seas.items, d, text))
 
-  whales.near_within(seas, d).at_least(n)
+  whales.inside(around_each(seas, d, text)).at_least(n)
 }
 
 // What's kept lies at just the places of the wanted regions of the whole.

@@ -2,7 +2,7 @@
 import ./advice
 import ./regions {
   Region, Regions, Span, Stretch, all_given, are_close, encloses, has_at, has_within, in_order,
-  is_in_text, is_widened_from, lists,
+  is_in_text, is_rising, is_widened_from, lists,
 }
 
 // Each region of the whole is in exactly one part, and the parts have no others.
@@ -363,6 +363,23 @@ pub proof fn counts_each_near_whale_once(
 
   claim if advice.at_least_near(count, whales, seas, distance, text) returns found {
     has_within(found.items, start, end) == (count_between(near, start, end) >= count)
+  }
+
+  if count >= 1 and advice.around_each(seas, distance, text) returns passages {
+    at_least_is_exact(whales.inside(passages), count, start, end)
+    same_places_count_alike(whales.inside(passages).items, near, start, end)
+  }
+}
+
+proof fn same_places_count_alike(one: [Region<Int>], other: [Region<Int>], start: Int, end: Int) {
+  require is_rising(one), is_rising(other)
+  require every region in one { has_at(other, region.start, region.end) }
+  require every region in other { has_at(one, region.start, region.end) }
+
+  claim count_between(one, start, end) == count_between(other, start, end)
+
+  if one.size > 0 and other.size > 0 {
+    same_places_count_alike(one[..one.size - 1], other[..other.size - 1], start, end)
   }
 }
 

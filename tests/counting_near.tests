@@ -20,3 +20,14 @@ test "just the whales that lie wholly within the distance are counted" {
   expect positions(at_least_near(2, whales, seas, 10, text)) == "10..30"
   expect positions(at_least_near(2, whales, seas, 9, text)) == ""
 }
+
+test "a sea at the text's edge doesn't hide the whales that are near another" {
+  (whales, seas) = (list("whale", [(9, 12), (14, 18)]), list("sea", [(0, 3), (5, 8)]))
+  expect positions(at_least_near(2, whales, seas, 10, text)) == "9..18"
+}
+
+test "each whale may be near a different sea, and comes with the first" {
+  (whales, seas) =
+    (list("whale", [(5, 10), (500, 505)]), list("sea", [(0, 3), (12, 15), (510, 513)]))
+  expect at_least_near(2, whales, seas, 10, text).items.map(payloads) == ["whale0 sea0 whale1 sea2"]
+}
