@@ -1,0 +1,39 @@
+// Keys and compares large matches in the way that README.md recommends, and fails if that's slow.
+import tasks
+import ../advice { keys_of }
+import ../regions { Regions, Stretch }
+
+// Each check takes about a hundredth of this time, and one that read the evidence would take far
+// more.
+const limits = tasks.Limits { cpu: :total(3s), memory: 1 << 30 }
+
+fn mentions(count: Size) -> Regions<Text> {
+  Regions.of(List.filled_by(count, at => Stretch<Text> {
+    start: 2 * at,
+    end: 2 * at + 1,
+    payload: "",
+  }))
+}
+
+// The query gives `size` matches on `count` mentions. Its result is the same each time that it's
+// built, and different with one mention less.
+fn check<E>(name: Str, count: Size, size: Int, query: fn(Regions<Text>) -> Regions<Text> fails E) {
+  (found, again, fewer) =
+    (query(mentions(count)), query(mentions(count)), query(mentions(count - 1)))
+  began = Clock.monotonic()
+  is_right = tasks.isolated(limits, () => {
+    Set.of(keys_of(found)).size == size
+      and keys_of(found) == keys_of(again)
+      and keys_of(found) != keys_of(fewer)
+  }) catch report {
+    panic("{name} was stopped: {report}")
+  }
+
+  if not is_right { panic("{name} has the wrong keys") }
+  Console.print("{name}: {size} keys in {(Clock.monotonic() - began).ms()} ms")
+}
+
+fn main() {
+  check("at least 100,000", 200_000, 100_001, found => found.at_least(100_000))
+  check("at least 500,000", 1_000_000, 500_001, found => found.at_least(500_000))
+}
