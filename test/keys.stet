@@ -36,4 +36,18 @@ fn check<E>(name: Str, count: Size, size: Int, query: fn(Regions<Text>) -> Regio
 fn main() {
   check("at least 100,000", 200_000, 100_001, found => found.at_least(100_000))
   check("at least 500,000", 1_000_000, 500_001, found => found.at_least(500_000))
+
+  book = Regions.of([Stretch { start: 0, end: 1_200_000, payload: "whale ".repeat(200_000) }])
+  check("a large payload", 200_000, 200_000, found => found.inside(book))
+  check("30 steps that double", 2, 2, first => {
+    var found = first
+    for _ in 0..30 { found = found.inside(book.containing(found)) }
+    found
+  })
+
+  check("a million steps", 2, 2, first => {
+    var found = first
+    for _ in 0..1_000_000 { found = found.at_least(1) }
+    found
+  })
 }

@@ -1,5 +1,6 @@
 // Compares each operation with the model, evidence and all, on every pair of lists that fit in a
 // few positions.
+import ../advice { keys_of }
 import ../regions { Regions, Span }
 import ./helpers { list, matches_of, spans_of }
 import ./model
@@ -101,4 +102,12 @@ test "with context agrees with the model, in every text that holds the list" {
       }
     }
   }
+}
+
+// A key that held any of the evidence would be slow wherever that's large.
+test "README.md's keys go by the places, and by nothing else" {
+  for_each_pair((a, b) => {
+    expect (keys_of(a) == keys_of(b)) == (spans_of(a) == spans_of(b))
+    expect Set.of(keys_of(a) + keys_of(b)).size == Set.of(spans_of(a) + spans_of(b)).size
+  })
 }
