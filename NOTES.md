@@ -33,7 +33,7 @@ None.
 - Distance is measured between the regions that the two lists hold. A match that an earlier step dropped plays no part. That includes a name that `either` dropped for a shorter one within it.
 - A region's length is its end minus its start. Lengths and distances are exact, even when they're too large for an Int.
 - `at_least(n)` counts each region of its list once, even if it's empty or overlaps another. It doesn't count the stretches behind them, so two matches of an earlier step count as two even if they share a mention. A match's evidence is exactly its n regions, in the list's order. A list with fewer than n gives an empty list.
-- Regions can be keys of a Set or a Map. Matches of `at_least(n)` from different lists are to be compared by their places and stretches, since `==` may tell them apart by their neighbors.
+- Regions can be keys of a Set or a Map, and be compared by `==`, but that reads their evidence. The quick way is by place, with `span()`. Matches of `at_least(n)` from different lists are to be compared by their places, and their stretches if those matter, since `==` may tell them apart by their neighbors.
 - Passages that overlap aren't joined, but one that contains another is dropped, since no result may nest. So a match at the text's edge may get no passage. If every passage is the whole text, the first match's is kept.
 - `with_context` refuses a negative context, then a text that ends before it starts, then the first match that isn't wholly within the text, even one whose passage would be dropped. The first two are refused even on an empty list.
 - A negative distance or length, or a count below 1, is refused, even on an empty list. The failure says which kind of number it was, and gives it.

@@ -115,8 +115,6 @@ A negative distance or length, or a count below 1, fails with a `BadNumber`, eve
 
 `a.both(a)` and `a.near_within(a, d)` match a lone mention, which plays both parts. To ask for two, use `a.at_least(2)`.
 
-Neighboring matches of `at_least(n)` share their storage, and `==` sees that. So the same n regions, counted in two different lists, may give matches that aren't equal. To compare those, or use them as keys, go by their `span()` and `stretches()`.
-
 ### Synonyms
 **Merging two names before you ask about a distance can lose a match.** `either` drops a name that contains the other, and the shorter one may be farther away. "Whale ship" at `0..10` is within 5 of "sea" at `14..17`, but "whale" at `0..5` isn't. So `phrases.either(whales).near_within(seas, 5)` gives nothing, and nor does `followed_within`. Ask for each name, and merge last. Both of these give `0..17`:
 
@@ -225,6 +223,28 @@ To count empty events, use `events.at_least(n)`, which counts each once.
 ### Queries that are built in a loop
 `stretches()` gives a stretch once for each part that it played. If each step uses the last result twice, as `found = found.inside(chapters.containing(found))` does, that list doubles each time, and 25 steps take gigabytes. Each `at_least(n)` likewise multiplies it by n. The operations stay cheap, since they share their evidence. To filter a list without adding to its evidence, negate twice: `a.not_inside(a.not_inside(b))`, or the same with `not_containing`.
 
+### Keys, and comparing results
+Key a match by its `span()`, and compare two results by their lists of those:
+
+```stet
+pub fn keys_of<T: Owned>(found: Regions<T>) -> List<Span> {
+  found.items.map(region => region.span())
+}
+```
+
+No two matches in a list share a span, so `Set.of(keys_of(found))` has a key for each. `keys_of(a) == keys_of(b)` says whether two results have the same places, whatever their evidence or payloads. Each takes well under a second for a million matches, however they were found.
+
+Regions can be keys themselves, and `==` works on regions and lists. But a Set, a Map and `==` all read through the evidence, and Stet has no way to leave that out of a key. They're slow, or crash, on these:
+
+| Matches | As keys, or with `==` |
+|-|-|
+| Of `at_least(n)`, with a large n | Each takes time in proportion to n. For at least 40,000 of 80,000 mentions, a Set or a comparison takes 20 seconds or more, and twice both numbers take four times as long. |
+| Of a loop whose steps each use the last result twice | The time doubles with each step, and is over 10 seconds after 30. |
+| Of a loop with very many steps | It runs out of stack, and panics. A million steps are enough, or fewer where the stack is small. |
+| With a large payload in their evidence | The payload is read again for each match. A Set of 200,000 that share 1.2 MB takes about half a minute. |
+
+Neighboring matches of `at_least(n)` share their storage, and `==` sees that. So the same n regions, counted in two different lists, may give matches that aren't equal. If you need more than their places, compare their `stretches()` too, but only for small matches: that copies every stretch and payload, so it can be as slow as `==`, and can run out of memory.
+
 ## What's proved
 ### Every result
 - Every list is sorted, and none of its regions contains another.
@@ -260,7 +280,7 @@ These are proved as they stand in advice.stet, and a test checks that this page 
 
 ### Where the proofs stop
 - They say what each operation does with the lists that it's given. What a longer query means is proved only for those named above. For example, `ships.inside(whales.with_context(k, text))` can miss a ship within k of a whale, if that whale lost its passage at the text's edge.
-- They don't cover comparing regions with `==`, or using them as keys. Those read the evidence too, which can take minutes after `at_least(n)` with a large n, or a query that's built in a loop. Within one list, `span()` is a quick key that no two regions share.
+- They don't cover comparing regions with `==`, or using them as keys, which can be [slow or crash](#keys-and-comparing-results). `keys_of` is only tested, and test/keys.stet fails if it's slow on large matches.
 - They're checked with Int payloads, and the code never looks at a payload. They assume the claims of Stet's own library, such as that its sort is stable.
 - The wording of a failure's message, and of a printed span, is only tested.
 - That the first match's passage is kept, when every passage is the whole text, is only tested.

@@ -1,8 +1,8 @@
 // The ways of asking that README.md recommends. They're here to be tested and proved. Users can't
 // import this file, and copy them from README.md, which tests/readme.tests keeps the same.
 import ./regions {
-  Region, Regions, Span, Stretch, are_close, has_around, has_at, has_within, is_in_text,
-  is_widened_from, lists, passage_end, passage_start,
+  Region, Regions, Span, are_close, has_around, has_at, has_within, is_in_text, is_widened_from,
+  lists, passage_end, passage_start,
 }
 
 pub fn inside_any<T: Owned>(mentions: Regions<T>, depths: [Regions<T>]) -> Regions<T> {
@@ -104,8 +104,8 @@ pub fn at_least_near<T: Owned>(
   whales.inside(around_each(seas, d, text)).at_least(n)
 }
 
-pub fn keys_of<T: Owned + Copy>(found: Regions<T>) -> List<(Span, List<Stretch<T>>)> {
-  found.items.map(region => (region.span(), region.stretches()))
+pub fn keys_of<T: Owned>(found: Regions<T>) -> List<Span> {
+  found.items.map(region => region.span())
 }
 
 // What's kept lies at just the places of the wanted regions of the whole.

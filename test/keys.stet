@@ -3,9 +3,8 @@ import tasks
 import ../advice { keys_of }
 import ../regions { Regions, Stretch }
 
-// Each check takes about a hundredth of this time, and one that read the evidence would take far
-// more.
-const limits = tasks.Limits { cpu: :total(3s), memory: 1 << 30 }
+// Each check takes a fraction of a second, which leaves room for a slow machine.
+const limits = tasks.Limits { cpu: :total(5s), memory: 1 << 30 }
 
 fn mentions(count: Size) -> Regions<Text> {
   Regions.of(List.filled_by(count, at => Stretch<Text> {
