@@ -113,7 +113,7 @@ The distance between two regions runs from the earlier one's end to the later on
 
 A negative distance or length, or a count below 1, fails with a `BadNumber`, even on an empty list. That's `:negative_distance(d)`, `:negative_length(w)` or `:count_below_one(n)`.
 
-`a.both(a)` and `a.near_within(a, d)` match a lone mention, which plays both parts. To ask for two, use `a.at_least(2)`.
+`a.both(a)` and `a.near_within(a, d)` match a lone mention, which plays both parts. To ask for two, use `a.at_least(2)`, and `no_longer_than` to keep them close.
 
 ### Synonyms
 **Merging two names before you ask about a distance can lose a match.** `either` drops a name that contains the other, and the shorter one may be farther away. "Whale ship" at `0..10` is within 5 of "sea" at `14..17`, but "whale" at `0..5` isn't. So `phrases.either(whales).near_within(seas, 5)` gives nothing, and nor does `followed_within`. Ask for each name, and merge last. Both of these give `0..17`:
@@ -130,7 +130,7 @@ pub fn either_then<T: Owned>(a: Regions<T>, b: Regions<T>, seas: Regions<T>, d: 
 
 A match then gives way only to a tighter one within it, as `0..17` would to `6..17` if the other name were "ship" at `6..10`.
 
-Merge last, too, wherever else the longer name's extent matters: to search around a name with `with_context`, to ask what it contains or what's inside it, or to ask if it's `longer_than` some length. Names that contain one another are [things that nest](#things-that-nest), so use `inside_none` for what's inside neither.
+Merging first also loses the longer name's passage, and so does merging the passages. They're [things that nest](#things-that-nest), so search them with `inside_any(ships, [phrase_passages, whale_passages])`. The same goes for what's inside the names themselves. Use `containing` and `longer_than` on each name before you merge. To count both names together you have to merge first, and then a name that contains another isn't counted.
 
 ### Printing matches with their context
 ```stet
@@ -205,7 +205,7 @@ pub fn at_least_near<T: Owned>(
 That gives nothing for the lone whale, and `10..30` once there's another at `25..30`. A whale counts once if it lies *wholly* within d of a sea: it starts at most d before that sea starts, and ends at most d after it ends. `near_within` asks less, since it measures to the whale's nearer end. Each whale may be near a different sea, however far apart they are. The two limits of searching with `around_each` apply here too.
 
 ### Chains with a distance on each link
-Distance is measured between the regions that the two lists hold. A match that an earlier step dropped as not the tightest plays no part, so a chain with a distance on each link can miss a looser chain. Limit the length of the whole chain instead. With a at `0..1`, b at `2..3` and `5..6`, and c at `10..11`:
+Distance is measured between the regions that the two lists hold. A match that an earlier step dropped as not the tightest plays no part, so a chain with a distance on each link can miss a looser chain. Limit the length of the whole chain instead. That doesn't limit each link, but it finds every chain that's so short, or a tighter one within it, if b has no [empty stretch](#empty-stretches). With a at `0..1`, b at `2..3` and `5..6`, and c at `10..11`:
 
 ```stet
 // This is empty. The first link keeps only 0..3, which is 7 from c.
@@ -218,7 +218,7 @@ whole = a.followed_by(b).followed_by(c).no_longer_than(11)
 ### Empty stretches
 Give each event a length, as in `t..t + 1`, if you'll ask what order they came in. Two empty stretches in one place don't follow each other, but an empty one does follow a match that ends with it. So `events.followed_by(events).followed_by(events)` can count an empty event twice. And if b and c both have empty stretches, `a.either(b).followed_by(c)` can miss what `a.followed_by(c)` finds. The same goes for `followed_within`.
 
-To count empty events, use `events.at_least(n)`, which counts each once.
+To count empty events, use `events.at_least(n)`, which counts each once. But a list holds only one event at each instant, whether or not you give them a length: `Regions.of` refuses a second, and `tightest` drops it. So events that tie can't all be counted, unless you give each a position of its own.
 
 ### Queries that are built in a loop
 `stretches()` gives a stretch once for each part that it played. If each step uses the last result twice, as `found = found.inside(chapters.containing(found))` does, that list doubles each time, and 25 steps take gigabytes. Each `at_least(n)` likewise multiplies it by n. The operations stay cheap, since they share their evidence. To filter a list without adding to its evidence, negate twice: `a.not_inside(a.not_inside(b))`, or the same with `not_containing`.
@@ -268,6 +268,7 @@ Neighboring matches of `at_least(n)` share their storage, and `==` sees that. So
 - The query at the top of this page finds exactly the quotations in which one topic follows the other. Each comes with three of your own stretches: the quotation, and a mention of each topic, in order and inside it.
 - `quotations.containing(a.followed_by(b).followed_by(c))` finds exactly the quotations that have the three topics in order, if b has no empty stretch. The same goes for `a.followed_by(b.followed_by(c))`.
 - `quotations.containing(mentions.at_least(n))` finds exactly the quotations that wholly contain n or more regions of `mentions`.
+- `mentions.at_least(n).no_longer_than(w)` has a match in every part of the text that's at most w long and holds n mentions. If b has no empty stretch, `a.followed_by(b).followed_by(c).no_longer_than(w)` has one in every chain of the three that's at most w long.
 - Putting `a.either(b)` in place of a, in `a.followed_by(c)` or `c.followed_by(a)`, loses a match only to a tighter one, unless b and c both have empty stretches. That doesn't hold with a distance.
 - `a.not_inside(a.not_inside(b))` keeps the same places as `a.inside(b)`. The same goes for `not_containing` and `containing`.
 

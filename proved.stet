@@ -240,6 +240,23 @@ pub proof fn finds_exactly_three_in_order(
   }
 }
 
+// Unlike a distance on each link, a limit on the whole chain's length misses none.
+pub proof fn misses_no_short_chain(a: Regions<Int>, b: Regions<Int>, c: Regions<Int>, length: Int) {
+  require none_is_empty(b), length >= 0
+
+  spec found = a.followed_by(b).followed_by(c).no_longer_than(length).items
+
+  claim every x in a.items {
+    every y in b.items {
+      every z in c.items {
+        if in_order(x, y) and in_order(y, z) and z.end - x.start <= length {
+          has_within(found, x.start, z.end)
+        }
+      }
+    }
+  }
+}
+
 // Each of the narrow query's matches is one of the wide query's, or contains one.
 pub spec fn loses_none(wide: Regions<Int>, narrow: Regions<Int>) -> Bool {
   every region in narrow.items { has_within(wide.items, region.start, region.end) }
@@ -338,6 +355,21 @@ proof fn count_in_a_row(mentions: [Region<Int>], start: Int, end: Int, from: Int
   if mentions.size > 0 {
     count_in_a_row(mentions[..mentions.size - 1], start, end, from, to)
   }
+}
+
+pub proof fn misses_no_close_mentions(
+  mentions: Regions<Int>,
+  count: Int,
+  length: Int,
+  start: Int,
+  end: Int,
+) {
+  require count >= 1, 0 <= end - start <= length
+  require count_between(mentions.items, start, end) >= count
+
+  claim has_within(mentions.at_least(count).no_longer_than(length).items, start, end)
+
+  at_least_is_exact(mentions, count, start, end)
 }
 
 pub spec fn is_wholly_near(whale: Region<Int>, seas: [Region<Int>], distance: Int) -> Bool {

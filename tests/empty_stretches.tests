@@ -1,5 +1,6 @@
 // What `followed_by` does with empty stretches that meet. README.md warns of the surprises.
-import ./helpers { list, positions, reasons }
+import ../regions { Regions }
+import ./helpers { list, named, positions, reasons }
 
 test "two empty stretches in one place don't follow each other, even from different lists" {
   expect positions(list("a", [(5, 5)]).followed_by(list("b", [(5, 5)]))) == ""
@@ -32,4 +33,11 @@ test "either can swap a region for an empty one, which an empty one then can't f
   (a, b, c) = (list("a", [(0, 5)]), list("b", [(5, 5)]), list("c", [(5, 5)]))
   expect positions(a.followed_by(c)) == "0..5"
   expect positions(a.either(b).followed_by(c)) == ""
+}
+
+test "events at the same instant can't all be counted" {
+  length = each(0, 1)
+  events = named("a", [(5, 5 + length), (5, 5 + length), (9, 9 + length)])
+  expect Regions.of(events) fails :nested(_, _)
+  expect positions(Regions.tightest(events).at_least(3)) == ""
 }

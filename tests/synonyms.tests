@@ -1,5 +1,6 @@
 // README.md's advice on asking for either of two names within a distance.
-import ../advice { either_near, either_then }
+import ../advice { around_each, either_near, either_then, inside_any }
+import ../regions { Span }
 import ./helpers { list, positions, reasons }
 
 test "a shorter name doesn't cost a longer one its match" {
@@ -23,4 +24,12 @@ test "a match still gives way to a tighter one" {
     (list("phrase", [(0, 10)]), list("ship", [(6, 10)]), list("sea", [(14, 17)]))
   expect positions(either_near(phrases, ships, seas, 5)) == "6..17"
   expect positions(either_then(phrases, ships, seas, 5)) == "6..17"
+}
+
+test "the two names' passages are searched as things that nest" {
+  (text, ships) = (Span { start: 0, end: 100 }, list("ship", [(31, 35), (56, 60), (90, 94)]))
+  phrase_passages = around_each(list("phrase", [(20, 30)]), 5, text)
+  whale_passages = around_each(list("whale", [(20, 25), (50, 55)]), 5, text)
+  expect positions(inside_any(ships, [phrase_passages, whale_passages])) == "31..35 56..60"
+  expect positions(ships.inside(phrase_passages.either(whale_passages))) == "56..60"
 }
