@@ -130,7 +130,7 @@ pub fn either_then<T: Owned>(a: Regions<T>, b: Regions<T>, seas: Regions<T>, d: 
 
 A match then gives way only to a tighter one within it, as `0..17` would to `6..17` if the other name were "ship" at `6..10`.
 
-Merging first also loses the longer name's passage, and so does merging the passages. They're [things that nest](#things-that-nest), so search them with `inside_any(ships, [phrase_passages, whale_passages])`. The same goes for what's inside the names themselves. Use `containing` and `longer_than` on each name before you merge. To count both names together you have to merge first, and then a name that contains another isn't counted.
+Merging first also loses the longer name's passage, and so does merging the passages. They're [things that nest](#things-that-nest), so make each name's with [`around_each`](#printing-or-searching-around-every-match), and search them with `inside_any(ships, [phrase_passages, whale_passages])`. The same goes for what's inside the names themselves. Use `containing` and `longer_than` on each name before you merge. To count both names together you have to merge first, and then a name that contains another isn't counted.
 
 ### Printing matches with their context
 ```stet
@@ -185,7 +185,7 @@ Each match gets its own passage, in order. Both functions refuse just what `with
 
 `ships.inside(around_each(whales, k, text))` finds the ships that lie wholly within k of a whale. In the text `0..1000`, with whales at `2..7` and `40..45`, context 50 finds a ship at `60..64`, but not one at `92..96`. There are two limits:
 - Only the part of a passage that's within the text has a meaning, so the ships must lie within the text too.
-- The widened text must fit in an Int, or `around_each` panics. It does for any k if the text lies within ±3 × 10^18. A text beyond that needs k to spare at each end of Int.
+- The widened text must fit in an Int, or `around_each` panics. It fits for any k if the text lies within ±3 × 10^18. A text beyond that needs k to spare at each end of Int.
 
 ### Counting the whales that are near a sea
 **`at_least(n)` counts the regions of the list that you call it on, and not the stretches behind them.** After `near_within`, `followed_within`, `both` or `followed_by`, those regions are pairs, and two pairs can share a mention. So can two matches of an earlier `at_least`. A lone whale at `10..15`, between seas at `0..3` and `20..23`, makes two pairs, so `whales.near_within(seas, 10).at_least(2)` gives `0..23`. To count whales, narrow the list of whales, with `around_each` from above:
