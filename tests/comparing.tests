@@ -1,5 +1,7 @@
 // Callers can compare results, and use regions as keys.
+import ../advice { keys_of }
 import ../regions { Regions, Stretch }
+import ./helpers { list }
 
 fn events(count: Size) -> Regions<Int> {
   Regions.of(List.filled_by(count, at => Stretch { start: at, end: at, payload: Int(at) }))
@@ -17,4 +19,13 @@ test "== can tell apart counted matches that differ only in their neighbors" {
   expect one.items[0].span() == other.items[0].span()
   expect one.items[0].stretches() == other.items[0].stretches()
   expect one.items[0] != other.items[0]
+}
+
+test "== sees the evidence, where keys see only the places" {
+  mentions = list("a", [(0, 5), (10, 15), (20, 25)])
+  same_places = mentions.inside(mentions)
+  expect same_places != mentions
+  expect keys_of(same_places) == keys_of(mentions)
+  expect mentions.not_inside(mentions.not_inside(mentions)) == mentions
+  expect Set.of(mentions.items + same_places.items).size == 6
 }

@@ -31,3 +31,19 @@ test "each whale may be near a different sea, and comes with the first" {
     (list("whale", [(5, 10), (500, 505)]), list("sea", [(0, 3), (12, 15), (510, 513)]))
   expect at_least_near(2, whales, seas, 10, text).items.map(payloads) == ["whale0 sea0 whale1 sea2"]
 }
+
+test "a whale that reaches one position too far, on either side, isn't counted" {
+  (whales, seas) =
+    (list("whale", [(39, 44), (40, 45), (58, 63), (59, 64)]), list("sea", [(50, 53)]))
+  expect positions(at_least_near(2, whales, seas, 10, text)) == "40..63"
+  expect positions(at_least_near(3, whales, seas, 10, text)) == ""
+}
+
+test "a count below 1 is refused, and so is a sea that isn't within the text" {
+  whales = list("whale", [(10, 15)])
+  expect at_least_near(0, whales, list("sea", [(0, 3)]), 10, text) fails :count_below_one(0)
+  expect at_least_near(2, whales, list("sea", [(998, 1001)]), 10, text) fails :outside_text(Span {
+    start: 998,
+    end: 1001,
+  })
+}

@@ -26,6 +26,13 @@ test "a match outside the book is refused, and nothing is printed" {
   expect Console.out.is_empty()
 }
 
+test "a backward text is refused, even on an empty list" {
+  expect around_each(list("whale", []), 5, Span { start: 10, end: 5 }) fails :backward_text(Span {
+    start: 10,
+    end: 5,
+  })
+}
+
 test "every match is printed, with its context cut off at the book's edges" {
   print_around_each(list("whale", [(2, 7), (11, 16)]), 12, "A whale, a whale!")
   print_around_each(list("word", [(0, 1), (2, 7), (47, 50), (51, 55)]), 6, book)
@@ -33,6 +40,13 @@ test "every match is printed, with its context cut off at the book's edges" {
     "A whale, a whale!", "A whale, a whale!", "A whale", "A whale! The ", "under the ship.",
     "r the ship.",
   ]
+}
+
+test "a character that's cut in two is printed as U+FFFD" {
+  whales = list("whale", [(3, 8)])
+  print_around_each(whales, 1, "“whale”")
+  print_around_each(whales, 3, "“whale”")
+  expect Console.out.utf8() == "\u{FFFD}whale\u{FFFD}\n“whale”\n"
 }
 
 test "a vast text takes any context that leaves it within Int" {

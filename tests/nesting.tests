@@ -23,6 +23,24 @@ test "the pages that contain a whole quotation, and those that don't" {
   expect positions(containing_none(pages, outer_and_inner())) == "70..150"
 }
 
+test "with no depths, nothing is inside a quotation and no page contains one" {
+  whales = list("whale", [(10, 15), (45, 50), (200, 205)])
+  pages = list("page", [(0, 70), (70, 150), (150, 300)])
+  expect positions(inside_any(whales, [])) == ""
+  expect positions(containing_any(pages, [])) == ""
+  expect inside_none(whales, []) == whales
+  expect containing_none(pages, []) == pages
+}
+
+test "a whale's evidence is from the first depth that holds it" {
+  depths = [list("inner", [(44, 52)]), list("middle", [(40, 60)]), list("outer", [(0, 100)])]
+  whales = list("whale", [(10, 15), (45, 50), (54, 59), (98, 103)])
+  quoted = inside_any(whales, depths)
+  expect positions(quoted) == "10..15 45..50 54..59"
+  expect reasons(quoted) == "inside(whale0, outer0) inside(whale1, inner0) inside(whale2, middle0)"
+  expect positions(inside_none(whales, depths)) == "98..103"
+}
+
 test "a query's results for each depth are kept apart, and can be used as depths" {
   whales = list("whale", [(45, 50)])
   about_whales = outer_and_inner().map(depth => depth.containing(whales))

@@ -26,6 +26,25 @@ test "a match still gives way to a tighter one" {
   expect positions(either_then(phrases, ships, seas, 5)) == "6..17"
 }
 
+test "two names that match in one place give one match, with the name that was passed first" {
+  (seas, phrases, ships) =
+    (list("sea", [(0, 3)]), list("phrase", [(8, 18)]), list("ship", [(14, 18)]))
+  expect positions(either_near(phrases, ships, seas, 4)) == ""
+  expect positions(either_near(phrases, ships, seas, 5)) == "0..18"
+  expect positions(either_near(phrases, ships, seas, 11)) == "0..18"
+  expect reasons(either_near(phrases, ships, seas, 11)) == "both(phrase0, sea0)"
+  expect reasons(either_near(ships, phrases, seas, 11)) == "both(ship0, sea0)"
+
+  // The sea comes first.
+  expect positions(either_then(phrases, ships, seas, 11)) == ""
+}
+
+test "a negative distance is refused" {
+  (seas, phrases, ships) =
+    (list("sea", [(0, 3)]), list("phrase", [(8, 18)]), list("ship", [(14, 18)]))
+  expect either_near(phrases, ships, seas, -1) fails :negative_distance(-1)
+}
+
 test "the two names' passages are searched as things that nest" {
   (text, ships) = (Span { start: 0, end: 100 }, list("ship", [(31, 35), (56, 60), (90, 94)]))
   phrase_passages = around_each(list("phrase", [(20, 30)]), 5, text)
