@@ -273,7 +273,7 @@ Neighboring matches of `at_least(n)` share their storage, and `==` sees that. So
 - `a.not_inside(a.not_inside(b))` keeps the same places as `a.inside(b)`. The same goes for `not_containing` and `containing`.
 
 ### The functions to copy
-These are proved as they stand in advice.stet, and a test checks that this page shows the same code.
+These are proved in laws/advice.stet, as they stand in advice.stet, and a test checks that this page shows the same code.
 - However quotations nest, `inside_any` gives exactly the places of the mentions that are inside one, and `inside_none` those of the rest. The same goes for pages, with `containing_any` and `containing_none`.
 - `either_near` and `either_then` give only pairs of a name and a sea that are within the distance, and in order for `either_then`. Every such pair, of either name, is a match or contains one.
 - `around_each` gives every match its own passage, in order, and the part that's in the text has exactly k more on each side, unless the text stops sooner. It fails exactly when `with_context` does, and never panics within its stated limit. `print_around_each` never panics, and prints nothing if it fails. What it prints, and what the failure says, are only tested.

@@ -13,19 +13,8 @@ fn bare(code: Str) -> Text {
   "\n{lines.join("\n")}\n"
 }
 
-// README.md leaves out a function's claims, which end at a blank line.
-fn without_claims(code: Str) -> Text {
-  var kept = "", is_claim = false
-  for line in code.lines() {
-    is_claim = line.starts_with("  claim ") or (is_claim and not line.is_blank())
-    if not is_claim { kept.add("{line}\n") }
-  }
-
-  kept
-}
-
 test "all of README.md's code is code that the tests run" {
-  tested = bare(this_file.utf8_lossy() + without_claims(advice.utf8_lossy()))
+  tested = bare(this_file.utf8_lossy() + advice.utf8_lossy())
   page = readme.utf8_lossy()
   blocks = page.split_text("```stet\n").list()
   expect blocks.size > 1
