@@ -70,7 +70,8 @@ A list can't hold a quotation and one within it, and `tightest` and `either` bot
 
 ```stet
 pub fn inside_any<T: Owned>(mentions: Regions<T>, depths: [Regions<T>]) -> Regions<T> {
-  var found = mentions.not_inside(mentions)  // This is empty.
+  // Every region is inside itself, so this is empty. Unlike `Regions.of([])`, it needs no `catch`.
+  var found = mentions.not_inside(mentions)
   for depth in depths { found = found.either(mentions.inside(depth)) }
   found
 }
@@ -82,7 +83,8 @@ pub fn inside_none<T: Owned>(mentions: Regions<T>, depths: [Regions<T>]) -> Regi
 }
 
 pub fn containing_any<T: Owned>(pages: Regions<T>, depths: [Regions<T>]) -> Regions<T> {
-  var found = pages.not_inside(pages)  // This is empty.
+  // Every region is inside itself, so this is empty. Unlike `Regions.of([])`, it needs no `catch`.
+  var found = pages.not_inside(pages)
   for depth in depths { found = found.either(pages.containing(depth)) }
   found
 }
@@ -119,12 +121,22 @@ A negative distance or length, or a count below 1, fails with a `BadNumber`, eve
 **Merging two names before you ask about a distance can lose a match.** `either` drops a name that contains the other, and the shorter one may be farther away. "Whale ship" at `0..10` is within 5 of "sea" at `14..17`, but "whale" at `0..5` isn't. So `phrases.either(whales).near_within(seas, 5)` gives nothing, and nor does `followed_within`. Ask for each name, and merge last. Both of these give `0..17`:
 
 ```stet
-pub fn either_near<T: Owned>(a: Regions<T>, b: Regions<T>, seas: Regions<T>, d: Int) -> Regions<T> {
-  a.near_within(seas, d).either(b.near_within(seas, d))
+pub fn either_near<T: Owned>(
+  names: Regions<T>,
+  synonyms: Regions<T>,
+  others: Regions<T>,
+  distance: Int,
+) -> Regions<T> {
+  names.near_within(others, distance).either(synonyms.near_within(others, distance))
 }
 
-pub fn either_then<T: Owned>(a: Regions<T>, b: Regions<T>, seas: Regions<T>, d: Int) -> Regions<T> {
-  a.followed_within(seas, d).either(b.followed_within(seas, d))
+pub fn either_then<T: Owned>(
+  names: Regions<T>,
+  synonyms: Regions<T>,
+  others: Regions<T>,
+  distance: Int,
+) -> Regions<T> {
+  names.followed_within(others, distance).either(synonyms.followed_within(others, distance))
 }
 ```
 
@@ -165,17 +177,17 @@ It fails with a `BadContext`, for the first of these that applies: `:negative_co
 Let the passages run past the text's edges, and cut each as you print it:
 
 ```stet
-pub fn around_each<T: Owned>(matches: Regions<T>, k: Int, text: Span) -> Regions<T> {
+pub fn around_each<T: Owned>(matches: Regions<T>, context: Int, text: Span) -> Regions<T> {
   // This refuses a bad context, text or match.
-  _ = matches.with_context(k, text)
+  _ = matches.with_context(context, text)
 
   // A context that's as long as the text already reaches all of it.
-  reach = Int(min(i128(text.end) - text.start, k))
+  reach = Int(min(i128(text.end) - text.start, context))
   matches.with_context(reach, Span { start: text.start - reach, end: text.end + reach })
 }
 
-pub fn print_around_each<T: Owned>(matches: Regions<T>, k: Int, book: Str) {
-  for passage in around_each(matches, k, Span { start: 0, end: book.size }).items {
+pub fn print_around_each<T: Owned>(matches: Regions<T>, context: Int, book: Str) {
+  for passage in around_each(matches, context, Span { start: 0, end: book.size }).items {
     Console.print(book.bytes[max(passage.start, 0)..min(passage.end, book.size)].utf8_lossy())
   }
 }
@@ -192,13 +204,13 @@ Each match gets its own passage, in order. Both functions refuse just what `with
 
 ```stet
 pub fn at_least_near<T: Owned>(
-  n: Int,
-  whales: Regions<T>,
-  seas: Regions<T>,
-  d: Int,
+  count: Int,
+  mentions: Regions<T>,
+  others: Regions<T>,
+  distance: Int,
   text: Span,
 ) -> Regions<T> {
-  whales.inside(around_each(seas, d, text)).at_least(n)
+  mentions.inside(around_each(others, distance, text)).at_least(count)
 }
 ```
 

@@ -55,62 +55,62 @@ pub fn containing_none_is_exact(pages: Regions<Int>, depths: [Regions<Int>]) -> 
 // --- Synonyms ---
 
 pub proof fn a_synonym_gives_only_close_pairs(
-  a: Regions<Int>,
-  b: Regions<Int>,
-  seas: Regions<Int>,
+  names: Regions<Int>,
+  synonyms: Regions<Int>,
+  others: Regions<Int>,
   distance: Int,
 ) {
-  claim (advice.either_near(a, b, seas, distance) fails _) == (distance < 0)
-  claim if advice.either_near(a, b, seas, distance) returns near {
+  claim (advice.either_near(names, synonyms, others, distance) fails _) == (distance < 0)
+  claim if advice.either_near(names, synonyms, others, distance) returns near {
     every found in near.items {
-      found.evidence is :both(name, sea)
-        and lists(a.items + b.items, name)
-        and lists(seas.items, sea)
-        and are_close(name, sea, distance)
+      found.evidence is :both(name, other)
+        and lists(names.items + synonyms.items, name)
+        and lists(others.items, other)
+        and are_close(name, other, distance)
     }
   }
 
-  claim (advice.either_then(a, b, seas, distance) fails _) == (distance < 0)
-  claim if advice.either_then(a, b, seas, distance) returns followed {
+  claim (advice.either_then(names, synonyms, others, distance) fails _) == (distance < 0)
+  claim if advice.either_then(names, synonyms, others, distance) returns followed {
     every found in followed.items {
-      found.evidence is :followed_by(name, sea)
-        and lists(a.items + b.items, name)
-        and lists(seas.items, sea)
-        and are_close(name, sea, distance)
+      found.evidence is :followed_by(name, other)
+        and lists(names.items + synonyms.items, name)
+        and lists(others.items, other)
+        and are_close(name, other, distance)
     }
   }
 }
 
 // Asking for each name first, and merging last, misses no pair that's within the distance.
 pub proof fn a_synonym_loses_no_close_pair(
-  a: Regions<Int>,
-  b: Regions<Int>,
-  seas: Regions<Int>,
+  names: Regions<Int>,
+  synonyms: Regions<Int>,
+  others: Regions<Int>,
   distance: Int,
 ) {
   require distance >= 0
 
-  spec near = advice.either_near(a, b, seas, distance).items
-  spec followed = advice.either_then(a, b, seas, distance).items
+  spec near = advice.either_near(names, synonyms, others, distance).items
+  spec followed = advice.either_then(names, synonyms, others, distance).items
 
-  claim every name in a.items + b.items {
-    every sea in seas.items {
-      if are_close(name, sea, distance) {
-        has_within(near, min(name.start, sea.start), max(name.end, sea.end))
+  claim every name in names.items + synonyms.items {
+    every other in others.items {
+      if are_close(name, other, distance) {
+        has_within(near, min(name.start, other.start), max(name.end, other.end))
       }
     }
   }
 
-  claim every name in a.items + b.items {
-    every sea in seas.items {
-      if in_order(name, sea) and are_close(name, sea, distance) {
-        has_within(followed, name.start, sea.end)
+  claim every name in names.items + synonyms.items {
+    every other in others.items {
+      if in_order(name, other) and are_close(name, other, distance) {
+        has_within(followed, name.start, other.end)
       }
     }
   }
 
-  near_within_gives_the_tightest_close_pairs(a, seas, distance)
-  near_within_gives_the_tightest_close_pairs(b, seas, distance)
+  near_within_gives_the_tightest_close_pairs(names, others, distance)
+  near_within_gives_the_tightest_close_pairs(synonyms, others, distance)
 }
 
 // --- A passage for every match ---
@@ -160,45 +160,45 @@ pub fn printing_is_safe(matches: Regions<Int>, context: Int, book: Str) {
 
 pub proof fn at_least_near_refuses_just_bad_input(
   count: Int,
-  whales: Regions<Int>,
-  seas: Regions<Int>,
+  mentions: Regions<Int>,
+  others: Regions<Int>,
   distance: Int,
   text: Span,
 ) {
-  spec is_good = count >= 1 and can_widen(seas.items, distance, text)
+  spec is_good = count >= 1 and can_widen(others.items, distance, text)
 
-  claim if advice.at_least_near(count, whales, seas, distance, text) returns _ { is_good }
-  claim if advice.at_least_near(count, whales, seas, distance, text) fails _ { not is_good }
+  claim if advice.at_least_near(count, mentions, others, distance, text) returns _ { is_good }
+  claim if advice.at_least_near(count, mentions, others, distance, text) fails _ { not is_good }
 }
 
-pub spec fn is_wholly_near(whale: Region<Int>, seas: [Region<Int>], distance: Int) -> Bool {
-  any sea in seas {
-    sea.start - distance <= whale.start and whale.end <= sea.end + distance
+pub spec fn is_wholly_near(mention: Region<Int>, others: [Region<Int>], distance: Int) -> Bool {
+  any other in others {
+    other.start - distance <= mention.start and mention.end <= other.end + distance
   }
 }
 
-// By README.md's advice, there's a match between any two positions exactly when enough different
-// whales there are near a sea, however many seas each is near.
-pub proof fn counts_each_near_whale_once(
+// There's a match between any two positions exactly when enough different mentions there are near
+// one of the others, however many of those each is near.
+pub proof fn counts_each_near_mention_once(
   count: Int,
-  whales: Regions<Int>,
-  seas: Regions<Int>,
+  mentions: Regions<Int>,
+  others: Regions<Int>,
   distance: Int,
   text: Span,
   start: Int,
   end: Int,
 ) {
-  require every whale in whales.items { is_in_text(whale, text) }
+  require every mention in mentions.items { is_in_text(mention, text) }
 
-  spec near = whales.items.filter(whale => is_wholly_near(whale, seas.items, distance))
+  spec near = mentions.items.filter(mention => is_wholly_near(mention, others.items, distance))
 
-  claim if advice.at_least_near(count, whales, seas, distance, text) returns found {
+  claim if advice.at_least_near(count, mentions, others, distance, text) returns found {
     has_within(found.items, start, end) == (count_between(near, start, end) >= count)
   }
 
-  if count >= 1 and advice.around_each(seas, distance, text) returns passages {
-    at_least_is_exact(whales.inside(passages), count, start, end)
-    same_places_count_alike(whales.inside(passages).items, near, start, end)
+  if count >= 1 and advice.around_each(others, distance, text) returns passages {
+    at_least_is_exact(mentions.inside(passages), count, start, end)
+    same_places_count_alike(mentions.inside(passages).items, near, start, end)
   }
 }
 
