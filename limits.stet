@@ -2,6 +2,19 @@
 
 part of regions
 
+// Why an operation refused its distance or its length, or why `at_least` refused its count.
+pub type BadNumber = negative_distance(Int) | negative_length(Int) | count_below_one(Int)
+
+BadNumber is Shown {
+  fn text(self) -> Text {
+    match self {
+      :negative_distance(distance) => "the distance {distance} is negative"
+      :negative_length(length) => "the length {length} is negative"
+      :count_below_one(count) => "the count {count} is below 1"
+    }
+  }
+}
+
 // The matches of `followed_by` whose two parts are at most the distance apart. They're also the
 // tightest of all the pairs that are that close, as proved.stet shows.
 pub fn Regions.followed_within(self, seconds: Regions<T>, distance: Int) -> Regions<T>
