@@ -25,7 +25,7 @@ pub fn Regions.with_context(self, context: Int, text: Span) -> Regions<T> fails 
   } else if text.end < text.start {
     fails :backward_text(given) and given == text
   } else if @items.first_where(region => not is_in_text(region, text)) is some(stray) {
-    fails :outside_text(span) and is_at(stray, span.start, span.end)
+    fails :outside_text(span) and region_is_at(stray, span.start, span.end)
   } else {
     succeeds
   }
@@ -33,7 +33,7 @@ pub fn Regions.with_context(self, context: Int, text: Span) -> Regions<T> fails 
   claim if succeeds {
     every passage in result.items {
       passage.evidence is :with_context(matched)
-        and lists(@items, matched)
+        and has_member(@items, matched)
         and passage.start == passage_start(matched, context, text)
         and passage.end == passage_end(matched, context, text)
     }

@@ -7,12 +7,13 @@ pub fn Regions.containing(self, inners: Regions<T>) -> Regions<T> {
   claim terminates
   claim every region in result.items {
     region.evidence is :containing(outer, inner)
-      and lists(@items, outer)
-      and lists(inners.items, inner)
+      and has_member(@items, outer)
+      and has_member(inners.items, inner)
   }
 
   claim every outer in @items {
-    has_at(result.items, outer.start, outer.end) == has_within(inners.items, outer.start, outer.end)
+    has_region_at(result.items, outer.start, outer.end)
+      == has_within(inners.items, outer.start, outer.end)
   }
 
   // No inner that comes before the evidence would have done.
@@ -42,9 +43,10 @@ pub fn Regions.containing(self, inners: Regions<T>) -> Regions<T> {
 // The regions that `containing` leaves out, each with the evidence that it had.
 pub fn Regions.not_containing(self, inners: Regions<T>) -> Regions<T> {
   claim terminates
-  claim every region in result.items { lists(@items, region) }
+  claim every region in result.items { has_member(@items, region) }
   claim every outer in @items {
-    has_at(result.items, outer.start, outer.end) != has_within(inners.items, outer.start, outer.end)
+    has_region_at(result.items, outer.start, outer.end)
+      != has_within(inners.items, outer.start, outer.end)
   }
 
   @unmatched(first_within_each(@items, inners.items))
@@ -54,11 +56,14 @@ pub fn Regions.not_containing(self, inners: Regions<T>) -> Regions<T> {
 pub fn Regions.inside(self, outers: Regions<T>) -> Regions<T> {
   claim terminates
   claim every region in result.items {
-    region.evidence is :inside(inner, outer) and lists(@items, inner) and lists(outers.items, outer)
+    region.evidence is :inside(inner, outer)
+      and has_member(@items, inner)
+      and has_member(outers.items, outer)
   }
 
   claim every inner in @items {
-    has_at(result.items, inner.start, inner.end) == has_around(outers.items, inner.start, inner.end)
+    has_region_at(result.items, inner.start, inner.end)
+      == has_around(outers.items, inner.start, inner.end)
   }
 
   // No outer that comes before the evidence would have done.
@@ -88,9 +93,10 @@ pub fn Regions.inside(self, outers: Regions<T>) -> Regions<T> {
 // The regions that `inside` leaves out, each with the evidence that it had.
 pub fn Regions.not_inside(self, outers: Regions<T>) -> Regions<T> {
   claim terminates
-  claim every region in result.items { lists(@items, region) }
+  claim every region in result.items { has_member(@items, region) }
   claim every inner in @items {
-    has_at(result.items, inner.start, inner.end) != has_around(outers.items, inner.start, inner.end)
+    has_region_at(result.items, inner.start, inner.end)
+      != has_around(outers.items, inner.start, inner.end)
   }
 
   @unmatched(first_around_each(@items, outers.items))
@@ -100,9 +106,9 @@ pub fn Regions.not_inside(self, outers: Regions<T>) -> Regions<T> {
 fn Regions.unmatched(self, found: [Size?]) -> Regions<T> {
   require found.size == @items.size
 
-  claim every region in result.items { lists(@items, region) }
+  claim every region in result.items { has_member(@items, region) }
   claim every i, region in @items {
-    has_at(result.items, region.start, region.end) == (found[i] is none)
+    has_region_at(result.items, region.start, region.end) == (found[i] is none)
   }
 
   var items = List<Region<T>>()

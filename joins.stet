@@ -8,8 +8,8 @@ pub fn Regions.followed_by(self, seconds: Regions<T>) -> Regions<T> {
   claim terminates
   claim every region in result.items {
     region.evidence is :followed_by(first, second)
-      and lists(@items, first)
-      and lists(seconds.items, second)
+      and has_member(@items, first)
+      and has_member(seconds.items, second)
   }
 
   claim every first in @items {
@@ -63,7 +63,9 @@ fn Region.precedes(self, other: Region<T>) -> Bool { @end <= other.start and @st
 pub fn Regions.both(self, others: Regions<T>) -> Regions<T> {
   claim terminates
   claim every region in result.items {
-    region.evidence is :both(left, right) and lists(@items, left) and lists(others.items, right)
+    region.evidence is :both(left, right)
+      and has_member(@items, left)
+      and has_member(others.items, right)
   }
 
   claim every left in @items {
@@ -80,7 +82,7 @@ pub fn Regions.both(self, others: Regions<T>) -> Regions<T> {
   while i < lefts.size and j < rights.size {
     invariant is_rising(items) and 0 <= i <= lefts.size and 0 <= j <= rights.size
     invariant every region in items {
-      region.evidence is :both(a, b) and lists(lefts, a) and lists(rights, b)
+      region.evidence is :both(a, b) and has_member(lefts, a) and has_member(rights, b)
     }
 
     invariant if i < lefts.size and j < rights.size {
@@ -139,11 +141,14 @@ pub spec fn has_last_that_fit<T: Owned>(
 // same place, it keeps this list's.
 pub fn Regions.either(self, others: Regions<T>) -> Regions<T> {
   claim terminates
-  claim every region in result.items { lists(@items, region) or lists(others.items, region) }
+  claim every region in result.items {
+    has_member(@items, region) or has_member(others.items, region)
+  }
+
   claim every left in @items { has_within(result.items, left.start, left.end) }
   claim every right in others.items { has_within(result.items, right.start, right.end) }
   claim every region in result.items {
-    if has_at(@items, region.start, region.end) { lists(@items, region) }
+    if has_region_at(@items, region.start, region.end) { has_member(@items, region) }
   }
 
   lefts = @items
@@ -151,7 +156,7 @@ pub fn Regions.either(self, others: Regions<T>) -> Regions<T> {
   var items = List<Region<T>>(), i = 0, j = 0
   while i < lefts.size or j < rights.size {
     invariant is_rising(items) and 0 <= i <= lefts.size and 0 <= j <= rights.size
-    invariant every region in items { lists(lefts, region) or lists(rights, region) }
+    invariant every region in items { has_member(lefts, region) or has_member(rights, region) }
     invariant if i < lefts.size {
       every region in items { region.start < lefts[i].start and region.end < lefts[i].end }
     }
@@ -175,11 +180,11 @@ pub fn Regions.either(self, others: Regions<T>) -> Regions<T> {
 
     // No right that's still to come can take the place of a left that's been passed.
     invariant every p in 0..i {
-      every q in j..rights.size { not is_at(lefts[p], rights[q].start, rights[q].end) }
+      every q in j..rights.size { not region_is_at(lefts[p], rights[q].start, rights[q].end) }
     }
 
     invariant every region in items {
-      if has_at(lefts, region.start, region.end) { lists(lefts, region) }
+      if has_region_at(lefts, region.start, region.end) { has_member(lefts, region) }
     }
 
     has_pair = i < lefts.size and j < rights.size

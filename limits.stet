@@ -91,9 +91,10 @@ pub spec fn keeps_exactly<T: Owned>(
   kept: [Region<T>],
   is_wanted: fn(Region<T>) -> Bool,
 ) -> Bool {
-  (every region in kept { lists(whole, region) and is_wanted(region) }) and every region in whole {
-    if is_wanted(region) { lists(kept, region) }
-  }
+  (every region in kept { has_member(whole, region) and is_wanted(region) })
+    and every region in whole {
+      if is_wanted(region) { has_member(kept, region) }
+    }
 }
 
 // Neither starts more than the distance after the other ends.

@@ -132,7 +132,7 @@ pub spec fn all_given<T: Owned>(regions: [Region<T>], stretches: [Stretch<T>]) -
 pub spec fn all_first_in_place<T: Owned>(regions: [Region<T>], stretches: [Stretch<T>]) -> Bool {
   every region in regions {
     every at, stretch in stretches {
-      if is_at(region, stretch.start, stretch.end) and is_first_in_place(stretches, at) {
+      if region_is_at(region, stretch.start, stretch.end) and is_first_in_place(stretches, at) {
         marks(region, stretch)
       }
     }
@@ -140,11 +140,9 @@ pub spec fn all_first_in_place<T: Owned>(regions: [Region<T>], stretches: [Stret
 }
 
 pub spec fn is_first_in_place<T: Owned>(stretches: [Stretch<T>], at: Int) -> Bool {
-  0 <= at < stretches.size and every i in 0..at { not share_place(stretches[i], stretches[at]) }
-}
-
-pub spec fn share_place<T: Owned>(one: Stretch<T>, other: Stretch<T>) -> Bool {
-  one.start == other.start and one.end == other.end
+  0 <= at < stretches.size and every i in 0..at {
+    not stretch_is_at(stretches[i], stretches[at].start, stretches[at].end)
+  }
 }
 
 pub spec fn has_backward<T: Owned>(stretches: [Stretch<T>]) -> Bool {
@@ -161,16 +159,21 @@ pub spec fn has_nesting<T: Owned>(stretches: [Stretch<T>]) -> Bool {
 
 // One of the stretches lies at this span, and it does end before it starts.
 pub spec fn names_backward<T: Owned>(stretches: [Stretch<T>], span: Span) -> Bool {
-  span.end < span.start and any stretch in stretches { lies_at(stretch, span) }
+  span.end < span.start
+    and any stretch in stretches { stretch_is_at(stretch, span.start, span.end) }
 }
 
 // Two different stretches lie at these spans, and the outer does contain the inner.
 pub spec fn names_nested<T: Owned>(stretches: [Stretch<T>], outer: Span, inner: Span) -> Bool {
   outer.start <= inner.start and inner.end <= outer.end and any i, one in stretches {
-    any j, other in stretches { i != j and lies_at(one, outer) and lies_at(other, inner) }
+    any j, other in stretches {
+      i != j
+        and stretch_is_at(one, outer.start, outer.end)
+        and stretch_is_at(other, inner.start, inner.end)
+    }
   }
 }
 
-pub spec fn lies_at<T: Owned>(stretch: Stretch<T>, span: Span) -> Bool {
-  stretch.start == span.start and stretch.end == span.end
+pub spec fn stretch_is_at<T: Owned>(stretch: Stretch<T>, start: Int, end: Int) -> Bool {
+  stretch.start == start and stretch.end == end
 }

@@ -8,6 +8,7 @@ part laws/advice, laws/operations, laws/queries
 
 import ./advice
 import ./regions {
-  Region, Regions, Span, Stretch, all_given, are_close, encloses, has_around, has_at, has_within,
-  in_order, is_in_text, is_rising, is_widened_from, lists, passage_end, passage_start,
+  Region, Regions, Span, Stretch, all_given, are_close, encloses, has_around, has_member,
+  has_region_at, has_within, in_order, is_in_text, is_rising, is_widened_from, passage_end,
+  passage_start,
 }

@@ -52,8 +52,8 @@ pub fn Region.span(self) -> Span { Span { start: @start, end: @end } }
 pub spec fn lies_rightly<T: Owned>(evidence: Evidence<T>, start: Int, end: Int) -> Bool {
   match evidence {
     :marked(stretch) => stretch.start == start and stretch.end == end
-    :containing(outer, inner) => is_at(outer, start, end) and encloses(outer, inner)
-    :inside(inner, outer) => is_at(inner, start, end) and encloses(outer, inner)
+    :containing(outer, inner) => region_is_at(outer, start, end) and encloses(outer, inner)
+    :inside(inner, outer) => region_is_at(inner, start, end) and encloses(outer, inner)
     :followed_by(first, second) =>
       first.start == start and second.end == end and in_order(first, second)
     :both(left, right) => start == min(left.start, right.start) and end == max(left.end, right.end)

@@ -12,7 +12,7 @@ pub spec fn is_rising<T: Owned>(regions: [Region<T>]) -> Bool {
   }
 }
 
-pub spec fn is_at<T: Owned>(region: Region<T>, start: Int, end: Int) -> Bool {
+pub spec fn region_is_at<T: Owned>(region: Region<T>, start: Int, end: Int) -> Bool {
   region.start == start and region.end == end
 }
 
@@ -23,16 +23,18 @@ pub spec fn encloses<T: Owned>(outer: Region<T>, inner: Region<T>) -> Bool {
 // The first is over when the second begins, and they aren't both the same empty region.
 pub spec fn in_order<T: Owned>(first: Region<T>, second: Region<T>) -> Bool {
   first.end <= second.start
-    and not (is_at(first, first.end, first.end) and is_at(second, first.end, first.end))
+    and not (region_is_at(first, first.end, first.end)
+      and region_is_at(second, first.end, first.end))
 }
 
 // Whether the list has this very region, evidence and all.
-pub spec fn lists<T: Owned>(regions: [Region<T>], wanted: Region<T>) -> Bool {
+pub spec fn has_member<T: Owned>(regions: [Region<T>], wanted: Region<T>) -> Bool {
   any region in regions { identical(region, wanted) }
 }
 
-pub spec fn has_at<T: Owned>(regions: [Region<T>], start: Int, end: Int) -> Bool {
-  any region in regions { is_at(region, start, end) }
+// Whether some region runs exactly from start to end, whatever its evidence.
+pub spec fn has_region_at<T: Owned>(regions: [Region<T>], start: Int, end: Int) -> Bool {
+  any region in regions { region_is_at(region, start, end) }
 }
 
 // Whether some region lies wholly between start and end.

@@ -17,36 +17,36 @@ pub spec fn has_quotation(page: Region<Int>, depths: [Regions<Int>]) -> Bool {
 // first claim stands apart from the second.
 
 pub fn inside_any_is_exact(mentions: Regions<Int>, depths: [Regions<Int>]) -> Regions<Int> {
-  claim every found in result.items { has_at(mentions.items, found.start, found.end) }
+  claim every found in result.items { has_region_at(mentions.items, found.start, found.end) }
   claim every mention in mentions.items {
-    has_at(result.items, mention.start, mention.end) == is_quoted(mention, depths)
+    has_region_at(result.items, mention.start, mention.end) == is_quoted(mention, depths)
   }
 
   advice.inside_any(mentions, depths)
 }
 
 pub fn inside_none_is_exact(mentions: Regions<Int>, depths: [Regions<Int>]) -> Regions<Int> {
-  claim every found in result.items { has_at(mentions.items, found.start, found.end) }
+  claim every found in result.items { has_region_at(mentions.items, found.start, found.end) }
   claim every mention in mentions.items {
-    has_at(result.items, mention.start, mention.end) != is_quoted(mention, depths)
+    has_region_at(result.items, mention.start, mention.end) != is_quoted(mention, depths)
   }
 
   advice.inside_none(mentions, depths)
 }
 
 pub fn containing_any_is_exact(pages: Regions<Int>, depths: [Regions<Int>]) -> Regions<Int> {
-  claim every found in result.items { has_at(pages.items, found.start, found.end) }
+  claim every found in result.items { has_region_at(pages.items, found.start, found.end) }
   claim every page in pages.items {
-    has_at(result.items, page.start, page.end) == has_quotation(page, depths)
+    has_region_at(result.items, page.start, page.end) == has_quotation(page, depths)
   }
 
   advice.containing_any(pages, depths)
 }
 
 pub fn containing_none_is_exact(pages: Regions<Int>, depths: [Regions<Int>]) -> Regions<Int> {
-  claim every found in result.items { has_at(pages.items, found.start, found.end) }
+  claim every found in result.items { has_region_at(pages.items, found.start, found.end) }
   claim every page in pages.items {
-    has_at(result.items, page.start, page.end) != has_quotation(page, depths)
+    has_region_at(result.items, page.start, page.end) != has_quotation(page, depths)
   }
 
   advice.containing_none(pages, depths)
@@ -64,8 +64,8 @@ pub proof fn a_synonym_gives_only_close_pairs(
   claim if advice.either_near(names, synonyms, others, distance) returns near {
     every found in near.items {
       found.evidence is :both(name, other)
-        and lists(names.items + synonyms.items, name)
-        and lists(others.items, other)
+        and has_member(names.items + synonyms.items, name)
+        and has_member(others.items, other)
         and are_close(name, other, distance)
     }
   }
@@ -74,8 +74,8 @@ pub proof fn a_synonym_gives_only_close_pairs(
   claim if advice.either_then(names, synonyms, others, distance) returns followed {
     every found in followed.items {
       found.evidence is :followed_by(name, other)
-        and lists(names.items + synonyms.items, name)
-        and lists(others.items, other)
+        and has_member(names.items + synonyms.items, name)
+        and has_member(others.items, other)
         and are_close(name, other, distance)
     }
   }
@@ -204,8 +204,8 @@ pub proof fn counts_each_near_mention_once(
 
 proof fn same_places_count_alike(one: [Region<Int>], other: [Region<Int>], start: Int, end: Int) {
   require is_rising(one), is_rising(other)
-  require every region in one { has_at(other, region.start, region.end) }
-  require every region in other { has_at(one, region.start, region.end) }
+  require every region in one { has_region_at(other, region.start, region.end) }
+  require every region in other { has_region_at(one, region.start, region.end) }
 
   claim count_between(one, start, end) == count_between(other, start, end)
 

@@ -17,10 +17,10 @@ pub proof fn sorted_and_never_nested(list: Regions<Int>) {
 // Each region of the whole is in exactly one part, and the parts have no others.
 pub spec fn splits(whole: [Region<Int>], one: [Region<Int>], other: [Region<Int>]) -> Bool {
   (every region in whole {
-    has_at(one, region.start, region.end) != has_at(other, region.start, region.end)
+    has_region_at(one, region.start, region.end) != has_region_at(other, region.start, region.end)
   })
-    and (every region in one { has_at(whole, region.start, region.end) })
-    and every region in other { has_at(whole, region.start, region.end) }
+    and (every region in one { has_region_at(whole, region.start, region.end) })
+    and every region in other { has_region_at(whole, region.start, region.end) }
 }
 
 pub proof fn containing_splits(a: Regions<Int>, b: Regions<Int>) {
@@ -126,7 +126,7 @@ proof fn close_pair_holds_a_match(
   x: Region<Int>,
   y: Region<Int>,
 ) {
-  require distance >= 0, lists(a.items, x), lists(b.items, y), are_close(x, y, distance)
+  require distance >= 0, has_member(a.items, x), has_member(b.items, y), are_close(x, y, distance)
   decreases max(x.end, y.end) - min(x.start, y.start)
 
   spec start = min(x.start, y.start)
@@ -190,7 +190,7 @@ pub proof fn passages_have_just_their_context(a: Regions<Int>, context: Int, tex
   claim if a.with_context(context, text) returns found {
     every passage in found.items {
       passage.evidence is :with_context(matched)
-        and lists(a.items, matched)
+        and has_member(a.items, matched)
         and text.start <= passage.start <= passage.end <= text.end
         and 0 <= matched.start - passage.start <= context
         and 0 <= passage.end - matched.end <= context

@@ -7,13 +7,13 @@ part of proved
 // Negating twice keeps the same places as the plain filter does.
 pub proof fn negating_twice_filters(a: Regions<Int>, b: Regions<Int>) {
   claim every region in a.items {
-    has_at(a.not_containing(a.not_containing(b)).items, region.start, region.end)
-      == has_at(a.containing(b).items, region.start, region.end)
+    has_region_at(a.not_containing(a.not_containing(b)).items, region.start, region.end)
+      == has_region_at(a.containing(b).items, region.start, region.end)
   }
 
   claim every region in a.items {
-    has_at(a.not_inside(a.not_inside(b)).items, region.start, region.end)
-      == has_at(a.inside(b).items, region.start, region.end)
+    has_region_at(a.not_inside(a.not_inside(b)).items, region.start, region.end)
+      == has_region_at(a.inside(b).items, region.start, region.end)
   }
 }
 
@@ -27,7 +27,11 @@ pub proof fn finds_exactly_her_quotations(
   seconds: Regions<Int>,
 ) {
   claim every quotation in quotations.items {
-    has_at(quotations.containing(firsts.followed_by(seconds)).items, quotation.start, quotation.end)
+    has_region_at(
+      quotations.containing(firsts.followed_by(seconds)).items,
+      quotation.start,
+      quotation.end,
+    )
       == any first in firsts.items {
         any second in seconds.items {
           in_order(first, second) and encloses(quotation, first) and encloses(quotation, second)
@@ -91,7 +95,7 @@ pub proof fn finds_exactly_three_in_order(
   require none_is_empty(b)
 
   claim every quotation in quotations.items {
-    has_at(
+    has_region_at(
       quotations.containing(a.followed_by(b).followed_by(c)).items,
       quotation.start,
       quotation.end,
@@ -99,7 +103,7 @@ pub proof fn finds_exactly_three_in_order(
   }
 
   claim every quotation in quotations.items {
-    has_at(
+    has_region_at(
       quotations.containing(a.followed_by(b.followed_by(c))).items,
       quotation.start,
       quotation.end,
@@ -150,8 +154,11 @@ pub proof fn finds_exactly_the_quotations_with_enough(
   require count >= 1
 
   claim every quotation in quotations.items {
-    has_at(quotations.containing(mentions.at_least(count)).items, quotation.start, quotation.end)
-      == (count_between(mentions.items, quotation.start, quotation.end) >= count)
+    has_region_at(
+      quotations.containing(mentions.at_least(count)).items,
+      quotation.start,
+      quotation.end,
+    ) == (count_between(mentions.items, quotation.start, quotation.end) >= count)
   }
 
   prove every quotation in quotations.items {
