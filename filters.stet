@@ -24,20 +24,10 @@ pub fn Regions.containing(self, inners: Regions<T>) -> Regions<T> {
   }
 
   found = first_within_each(@items, inners.items)
-  var items = List<Region<T>>()
-  for at, outer in @items {
-    invariant every region in items {
-      every i in at..@items.size {
-        region.start < @items[i].start and region.end < @items[i].end
-      }
-    }
-
-    if found[at] is some(index) {
-      items.push(Region { ..outer, evidence: Frozen.of(:containing(outer, inners.items[index])) })
-    }
-  }
-
-  Regions { items }
+  @keeping_with_evidence((at, outer) => {
+    index = try found[at]
+    Frozen.of(Evidence.containing(outer, inners.items[index]))
+  })
 }
 
 // The regions that `containing` leaves out, each with the evidence that it had.
@@ -49,7 +39,8 @@ pub fn Regions.not_containing(self, inners: Regions<T>) -> Regions<T> {
       != has_within(inners.items, outer.start, outer.end)
   }
 
-  @unmatched(first_within_each(@items, inners.items))
+  found = first_within_each(@items, inners.items)
+  @keeping((at, _) => found[at] is none)
 }
 
 // The regions that lie wholly inside one of the outers. The evidence is the first that holds each.
@@ -74,20 +65,10 @@ pub fn Regions.inside(self, outers: Regions<T>) -> Regions<T> {
   }
 
   found = first_around_each(@items, outers.items)
-  var items = List<Region<T>>()
-  for at, inner in @items {
-    invariant every region in items {
-      every i in at..@items.size {
-        region.start < @items[i].start and region.end < @items[i].end
-      }
-    }
-
-    if found[at] is some(index) {
-      items.push(Region { ..inner, evidence: Frozen.of(:inside(inner, outers.items[index])) })
-    }
-  }
-
-  Regions { items }
+  @keeping_with_evidence((at, inner) => {
+    index = try found[at]
+    Frozen.of(Evidence.inside(inner, outers.items[index]))
+  })
 }
 
 // The regions that `inside` leaves out, each with the evidence that it had.
@@ -99,25 +80,25 @@ pub fn Regions.not_inside(self, outers: Regions<T>) -> Regions<T> {
       != has_around(outers.items, inner.start, inner.end)
   }
 
-  @unmatched(first_around_each(@items, outers.items))
+  found = first_around_each(@items, outers.items)
+  @keeping((at, _) => found[at] is none)
 }
 
-// Keeps the regions for which nothing was found.
-fn Regions.unmatched(self, found: [Size?]) -> Regions<T> {
-  require found.size == @items.size
+// Keeps the wanted regions, each with the evidence that it had. The test gets a region's index too.
+inline fn Regions.keeping(self, is_wanted: pure fn(Int, Region<T>) -> Bool) -> Regions<T> {
+  @keeping_with_evidence((at, region) => if is_wanted(at, region) { region.evidence } else { none })
+}
 
-  claim every region in result.items { has_member(@items, region) }
-  claim every i, region in @items {
-    has_region_at(result.items, region.start, region.end) == (found[i] is none)
-  }
-
+// Keeps the place of each region that's given evidence, and drops the rest. Every operation that
+// keeps some of a list's regions does it here.
+inline fn Regions.keeping_with_evidence(
+  self,
+  evidence_for: pure fn(Int, Region<T>) -> Frozen<Evidence<T>>?,
+) -> Regions<T> {
   var items = List<Region<T>>()
   for at, region in @items {
-    invariant every kept in items {
-      every i in at..@items.size { kept.start < @items[i].start and kept.end < @items[i].end }
-    }
-
-    if found[at] is none { items.push(region) }
+    evidence = evidence_for(at, region) else continue
+    items.push(Region { ..region, evidence })
   }
 
   Regions { items }
@@ -130,7 +111,9 @@ fn first_within_each<T: Owned>(outers: [Region<T>], inners: [Region<T>]) -> List
   claim result.size == outers.size
   claim every i, outer in outers {
     if result[i] is some(index) {
-      index < inners.size and encloses(outer, inners[index])
+      index < inners.size
+        and encloses(outer, inners[index])
+        and every j in 0..index { not encloses(outer, inners[j]) }
     } else {
       not has_within(inners, outer.start, outer.end)
     }
@@ -158,7 +141,9 @@ fn first_around_each<T: Owned>(inners: [Region<T>], outers: [Region<T>]) -> List
   claim result.size == inners.size
   claim every i, inner in inners {
     if result[i] is some(index) {
-      index < outers.size and encloses(outers[index], inner)
+      index < outers.size
+        and encloses(outers[index], inner)
+        and every j in 0..index { not encloses(outers[j], inner) }
     } else {
       not has_around(outers, inner.start, inner.end)
     }

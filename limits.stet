@@ -30,7 +30,7 @@ pub fn Regions.followed_within(self, seconds: Regions<T>, distance: Int) -> Regi
   }
 
   if distance < 0 { fail BadNumber.negative_distance(distance) }
-  @followed_by(seconds).keeping(region => {
+  @followed_by(seconds).keeping((_, region) => {
     region.evidence is :followed_by(first, second) and first.distance_to(second) <= distance
   })
 }
@@ -45,7 +45,7 @@ pub fn Regions.near_within(self, others: Regions<T>, distance: Int) -> Regions<T
   }
 
   if distance < 0 { fail BadNumber.negative_distance(distance) }
-  @both(others).keeping(region => {
+  @both(others).keeping((_, region) => {
     region.evidence is :both(left, right) and left.distance_to(right) <= distance
   })
 }
@@ -59,7 +59,7 @@ pub fn Regions.no_longer_than(self, length: Int) -> Regions<T> fails BadNumber {
   }
 
   if length < 0 { fail BadNumber.negative_length(length) }
-  @keeping(region => region.length() <= length)
+  @keeping((_, region) => region.length() <= length)
 }
 
 // The regions that `no_longer_than` leaves out, each with the evidence that it had.
@@ -71,7 +71,7 @@ pub fn Regions.longer_than(self, length: Int) -> Regions<T> fails BadNumber {
   }
 
   if length < 0 { fail BadNumber.negative_length(length) }
-  @keeping(region => region.length() > length)
+  @keeping((_, region) => region.length() > length)
 }
 
 // Two positions can be too far apart for an Int to hold their difference.
@@ -79,10 +79,6 @@ fn Region.length(self) -> i128 { i128(@end) - i128(@start) }
 
 fn Region.distance_to(self, other: Region<T>) -> i128 {
   max(i128(max(@start, other.start)) - i128(min(@end, other.end)), 0)
-}
-
-fn Regions.keeping(self, is_wanted: pure fn(Region<T>) -> Bool) -> Regions<T> {
-  Regions { items: @items.filter(is_wanted) }
 }
 
 // What's kept is just the wanted regions of the whole, evidence and all.

@@ -109,6 +109,24 @@ pub proof fn finds_exactly_three_in_order(
       quotation.end,
     ) == holds_three_in_order(quotation, a, b, c)
   }
+
+  prove every quotation in quotations.items {
+    has_within(a.followed_by(b).followed_by(c).items, quotation.start, quotation.end)
+        == holds_three_in_order(quotation, a, b, c)
+      and has_within(a.followed_by(b.followed_by(c)).items, quotation.start, quotation.end)
+        == holds_three_in_order(quotation, a, b, c)
+  } by {
+    chain_is_exact(quotation, a, b, c)
+  }
+}
+
+proof fn chain_is_exact(quotation: Region<Int>, a: Regions<Int>, b: Regions<Int>, c: Regions<Int>) {
+  require none_is_empty(b)
+
+  claim has_within(a.followed_by(b).followed_by(c).items, quotation.start, quotation.end)
+    == holds_three_in_order(quotation, a, b, c)
+  claim has_within(a.followed_by(b.followed_by(c)).items, quotation.start, quotation.end)
+    == holds_three_in_order(quotation, a, b, c)
 }
 
 // Unlike a distance on each link, a limit on the whole chain's length misses none.
