@@ -41,6 +41,12 @@ test "the match, the text or the list may be empty" {
   expect positions(list("a", []).with_context(5, span(0, 100))) == ""
 }
 
+test "a passage of bytes may begin or end inside a character" {
+  book = "“whale”"
+  passage = list("whale", [(3, 8)]).with_context(1, span(0, book.size)).items[0]
+  expect book.bytes[passage.start..passage.end].utf8_lossy() == "\u{FFFD}whale\u{FFFD}"
+}
+
 test "a context may reach past the ends of Int" {
   (far, low, high) = (9_000_000_000_000_000_000, Int.min_value(), Int.max_value())
   text = span(-far, far)

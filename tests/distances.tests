@@ -32,13 +32,6 @@ test "regions that touch, overlap or nest are no distance apart" {
   expect at_no_distance((5, 5), (5, 5)) == ("", "5..5")
 }
 
-test "a distance on each link can miss a chain that a limit on its length finds" {
-  (a, b, c) = (list("a", [(0, 1)]), list("b", [(2, 3), (5, 6)]), list("c", [(10, 11)]))
-  expect positions(a.followed_within(b, 4)) == "0..3"
-  expect positions(a.followed_within(b, 4).followed_within(c, 4)) == ""
-  expect positions(a.followed_by(b).followed_by(c).no_longer_than(11)) == "0..11"
-}
-
 test "a distance may be too large for an Int" {
   far = each(9_000_000_000_000_000_000, Int.max_value())
   (low, zero, high) = (list("a", [(-far, -far)]), list("b", [(0, 0)]), list("c", [(far, far)]))

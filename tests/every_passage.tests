@@ -42,6 +42,15 @@ test "every match is printed, with its context cut off at the book's edges" {
   ]
 }
 
+test "a match is printed even if with context would drop its passage" {
+  (line, whales) = ("whale, whale, and whale", list("whale", [(0, 5), (7, 12), (18, 23)]))
+  expect whales.with_context(8, Span { start: 0, end: line.size }).items.size == 2
+
+  print_around_each(whales, 8, line)
+  expect Console.out.utf8_lossy().lines()
+    == ["whale, whale,", "whale, whale, and wh", "le, and whale"]
+}
+
 test "a character that's cut in two is printed as U+FFFD" {
   whales = list("whale", [(3, 8)])
   print_around_each(whales, 1, "“whale”")

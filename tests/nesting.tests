@@ -51,6 +51,17 @@ test "a query's results for each depth are kept apart, and can be used as depths
   expect positions(about_whales[0].either(about_whales[1])) == "40..60"
 }
 
+test "merging the depths loses quotations, whether it's done before a query or after" {
+  (outer, inner) = (list("outer", [(0, 50), (60, 99)]), list("inner", [(10, 20), (70, 80)]))
+  topics = list("whale", [(2, 3), (72, 73)]).followed_by(list("sea", [(30, 31), (75, 76)]))
+  expect positions(outer.containing(topics)) == "0..50 60..99"
+  expect positions(inner.containing(topics)) == "70..80"
+
+  // Both lose 60..99. Merging first also drops 0..50, for a quotation within it that doesn't match.
+  expect positions(outer.containing(topics).either(inner.containing(topics))) == "0..50 70..80"
+  expect positions(outer.either(inner).containing(topics)) == "70..80"
+}
+
 test "at least counts the quotations of one depth, and can't count across depths" {
   (chapters, depths) = (list("chapter", [(0, 150), (150, 300)]), outer_and_inner())
   pairs = depths.map(depth => depth.at_least(2))

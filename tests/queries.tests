@@ -15,15 +15,6 @@ test "the quotations in which one topic follows the other" {
   expect payloads(found.items[1]) == "quotation2 whale3 sea3 chapter1"
 }
 
-test "merging nested quotations before a query loses one that merging afterward keeps" {
-  (outer, inner) = (list("outer", [(0, 50), (60, 99)]), list("inner", [(10, 20), (70, 80)]))
-  topics = list("whale", [(2, 3), (72, 73)]).followed_by(list("sea", [(30, 31), (75, 76)]))
-  expect positions(outer.containing(topics).either(inner.containing(topics))) == "0..50 70..80"
-
-  // Merging first drops 0..50 for a quotation within it that doesn't match.
-  expect positions(outer.either(inner).containing(topics)) == "70..80"
-}
-
 test "a stretch that plays two parts is given twice" {
   words = list("a", [(0, 1)])
   expect payloads(words.both(words).items[0]) == "a0 a0"

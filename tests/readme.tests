@@ -105,6 +105,7 @@ test "the example of a chain" {
   // This gives 0..11.
   whole = a.followed_by(b).followed_by(c).no_longer_than(11)
 
+  expect positions(a.followed_within(b, 4)) == "0..3"
   expect positions(linked) == ""
   expect positions(whole) == "0..11"
 }
