@@ -1,7 +1,7 @@
-// Callers can compare results, and use regions as keys.
+// Comparing results and using them as keys, both whole and by README.md's `keys_of`.
 import ../advice { keys_of }
 import ../regions { Regions, Stretch }
-import ./helpers { list }
+import ./helpers { for_each_pair, list, spans_of }
 
 fn events(count: Size) -> Regions<Int> {
   Regions.of(List.filled_by(count, at => Stretch { start: at, end: at, payload: Int(at) }))
@@ -28,4 +28,12 @@ test "== sees the evidence, where keys see only the places" {
   expect keys_of(same_places) == keys_of(mentions)
   expect mentions.not_inside(mentions.not_inside(mentions)) == mentions
   expect Set.of(mentions.items + same_places.items).size == 6
+}
+
+// A key that held any of the evidence would be slow wherever that's large.
+test "README.md's keys go by the places, and by nothing else" {
+  for_each_pair((a, b) => {
+    expect (keys_of(a) == keys_of(b)) == (spans_of(a) == spans_of(b))
+    expect Set.of(keys_of(a) + keys_of(b)).size == Set.of(spans_of(a) + spans_of(b)).size
+  })
 }

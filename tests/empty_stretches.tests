@@ -1,4 +1,5 @@
-// What `followed_by` does with empty stretches that meet. README.md warns of the surprises.
+// Ordering, merging and counting stretches that are empty, or that lie at the same instant.
+// README.md warns of the surprises.
 import ../regions { Regions }
 import ./helpers { list, named, positions, reasons }
 

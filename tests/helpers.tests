@@ -14,6 +14,29 @@ pub fn list(name: Str, spans: [(Int, Int)]) -> Regions<Text> {
   Regions.of(named(name, spans)) catch e { panic("a test's list is wrong: {e}") }
 }
 
+pub const last_position = 4
+
+// Every list whose stretches lie in 0..last_position, empty stretches included.
+pub fn all_lists(name: Str) -> List<Regions<Text>> {
+  var found: List<List<(Int, Int)>> = [[]]
+  for start in 0..=last_position {
+    for spans in copy found {
+      for end in start..=last_position {
+        if spans.all(span => span.1 < end) { found.push(spans + [(start, end)]) }
+      }
+    }
+  }
+
+  found.map(spans => list(name, spans))
+}
+
+pub fn for_each_pair<E>(check: fn(Regions<Text>, Regions<Text>) fails E) fails E {
+  seconds = all_lists("b")
+  for first in all_lists("a") {
+    for second in seconds { check(first, second) }
+  }
+}
+
 pub fn spans_of(regions: Regions<Text>) -> List<Span> { regions.items.map(region => region.span()) }
 
 // The regions' positions, as in "0..2 5..9".

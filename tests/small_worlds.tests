@@ -1,32 +1,8 @@
-// Compares each operation with the model, evidence and all, on every pair of lists that fit in a
-// few positions.
-import ../advice { keys_of }
-import ../regions { Regions, Span }
-import ./helpers { list, matches_of, spans_of }
+// Compares each operation with the model, evidence and all, on every list or pair of lists that
+// fits in a few positions, and with every small number or text that it takes.
+import ../regions { Span }
+import ./helpers { all_lists, for_each_pair, last_position, matches_of, spans_of }
 import ./model
-
-const last_position = 4
-
-// Every list whose stretches lie in 0..last_position, empty stretches included.
-fn all_lists(name: Str) -> List<Regions<Text>> {
-  var found: List<List<(Int, Int)>> = [[]]
-  for start in 0..=last_position {
-    for spans in copy found {
-      for end in start..=last_position {
-        if spans.all(span => span.1 < end) { found.push(spans + [(start, end)]) }
-      }
-    }
-  }
-
-  found.map(spans => list(name, spans))
-}
-
-fn for_each_pair<E>(check: fn(Regions<Text>, Regions<Text>) fails E) fails E {
-  seconds = all_lists("b")
-  for first in all_lists("a") {
-    for second in seconds { check(first, second) }
-  }
-}
 
 // Such lists are counted by the Catalan numbers.
 expect all_lists("a").size == 132
@@ -102,12 +78,4 @@ test "with context agrees with the model, in every text that holds the list" {
       }
     }
   }
-}
-
-// A key that held any of the evidence would be slow wherever that's large.
-test "README.md's keys go by the places, and by nothing else" {
-  for_each_pair((a, b) => {
-    expect (keys_of(a) == keys_of(b)) == (spans_of(a) == spans_of(b))
-    expect Set.of(keys_of(a) + keys_of(b)).size == Set.of(spans_of(a) + spans_of(b)).size
-  })
 }
