@@ -1,7 +1,5 @@
 import ../regions { BadContext, Span, Stretch }
-import ./helpers { list, payloads, positions, reasons, spans_of }
-
-fn span(start: Int, end: Int) -> Span { Span { start, end } }
+import ./helpers { list, payloads, positions, reasons, span, spans_of }
 
 test "a passage has the context on each side, and isn't joined to one that it overlaps" {
   whales = list("whale", [(100, 105), (130, 135), (500, 505)])

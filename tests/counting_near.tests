@@ -1,9 +1,9 @@
 // README.md's advice on counting the whales that are near a sea.
 import ../advice { at_least_near }
 import ../regions { Span }
-import ./helpers { list, payloads, positions }
+import ./helpers { list, payloads, positions, span }
 
-const text = Span { start: 0, end: 1000 }
+const text = span(0, 1000)
 
 test "a lone whale between two seas makes two pairs, but isn't two whales" {
   (whales, seas) = (list("whale", [(10, 15)]), list("sea", [(0, 3), (20, 23)]))

@@ -2,7 +2,7 @@
 import system { FakeStdout }
 import ../advice { around_each, print_around_each }
 import ../regions { Span }
-import ./helpers { list, positions }
+import ./helpers { list, positions, span }
 
 const book = "A whale! The boy had seen the whale dive under the ship."
 
@@ -10,7 +10,7 @@ with Console = FakeStdout.new()
 
 test "a whale at the edge doesn't hide the ship that's near another" {
   (whales, ships) = (list("whale", [(2, 7), (40, 45)]), list("ship", [(60, 64), (92, 96)]))
-  text = Span { start: 0, end: 1000 }
+  text = span(0, 1000)
   expect positions(ships.inside(around_each(whales, 50, text))) == "60..64"
   expect positions(ships.inside(whales.with_context(50, text))) == ""
 }
@@ -27,7 +27,7 @@ test "a match outside the book is refused, and nothing is printed" {
 }
 
 test "a backward text is refused, even on an empty list" {
-  expect around_each(list("whale", []), 5, Span { start: 10, end: 5 }) fails :backward_text(Span {
+  expect around_each(list("whale", []), 5, span(10, 5)) fails :backward_text(Span {
     start: 10,
     end: 5,
   })
@@ -44,7 +44,7 @@ test "every match is printed, with its context cut off at the book's edges" {
 
 test "a match is printed even if with context would drop its passage" {
   (line, whales) = ("whale, whale, and whale", list("whale", [(0, 5), (7, 12), (18, 23)]))
-  expect whales.with_context(8, Span { start: 0, end: line.size }).items.size == 2
+  expect whales.with_context(8, span(0, line.size)).items.size == 2
 
   print_around_each(whales, 8, line)
   expect Console.out.utf8_lossy().lines()
@@ -61,5 +61,5 @@ test "a character that's cut in two is printed as U+FFFD" {
 test "a vast text takes any context that leaves it within Int" {
   (far, k) = each((3_000_000_000_000_000_000, Int.max_value()), (Int.max_value() - 5, 5))
   events = list("event", [(-far, -far), (1 - far, 1 - far), (far - 1, far - 1), (far, far)])
-  expect around_each(events, k, Span { start: -far, end: far }).items.size == 4
+  expect around_each(events, k, span(-far, far)).items.size == 4
 }

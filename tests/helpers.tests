@@ -1,6 +1,8 @@
 import ../regions { Region, Regions, Span, Stretch }
 import ./model { Match }
 
+pub fn span(start: Int, end: Int) -> Span { Span { start, end } }
+
 // Stretches whose payloads are the name and a number, such as a0 and a1.
 pub fn named(name: Str, spans: [(Int, Int)]) -> List<Stretch<Text>> {
   List.filled_by(spans.size, at => Stretch {
@@ -12,6 +14,15 @@ pub fn named(name: Str, spans: [(Int, Int)]) -> List<Stretch<Text>> {
 
 pub fn list(name: Str, spans: [(Int, Int)]) -> Regions<Text> {
   Regions.of(named(name, spans)) catch e { panic("a test's list is wrong: {e}") }
+}
+
+pub type UpTo<limit> = Int where 0 <= it <= limit
+
+// The start and the length of each of some generated stretches.
+pub type Drawn<last_start, longest> = List<(UpTo<last_start>, UpTo<longest>)>
+
+pub fn places<last_start, longest>(drawn: Drawn<last_start, longest>) -> List<(Int, Int)> {
+  drawn.map(((start, length)) => (Int(start), start + length))
 }
 
 pub const last_position = 4

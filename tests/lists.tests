@@ -1,5 +1,5 @@
 import ../regions { Regions, Span, Stretch }
-import ./helpers { list, matches_of, named, positions }
+import ./helpers { Drawn, list, matches_of, named, places, positions }
 import ./model
 
 test "stretches are sorted, and keep their payloads" {
@@ -61,15 +61,10 @@ test "tightest refuses a stretch that ends before it starts" {
 }
 
 // Few positions, so that stretches often touch, tie and nest.
-type Start = Int where 0 <= it <= 20
-type Length = Int where 0 <= it <= 5
+type Crowded = Drawn<20, 5>
 
-fn forward(drawn: [(Start, Length)]) -> List<(Int, Int)> {
-  drawn.map(((start, length)) => (Int(start), start + length))
-}
-
-test "lists are made as the model makes them" (drawn: List<(Start, Length)>) {
-  stretches = named("a", forward(drawn))
+test "lists are made as the model makes them" (drawn: Crowded) {
+  stretches = named("a", places(drawn))
   spans = stretches.map(stretch => stretch.span())
   wanted = model.tightest(model.marked(stretches))
   regions = Regions.tightest(stretches)
@@ -87,11 +82,8 @@ test "lists are made as the model makes them" (drawn: List<(Start, Length)>) {
   }
 }
 
-test "a backward stretch is named, wherever it is in the list" (
-  before: List<(Start, Length)>,
-  after: List<(Start, Length)>,
-) {
-  stretches = named("a", forward(before) + [(7, 6)] + forward(after))
+test "a backward stretch is named, wherever it is in the list" (before: Crowded, after: Crowded) {
+  stretches = named("a", places(before) + [(7, 6)] + places(after))
   expect Regions.of(stretches) fails :backward(Span { start: 7, end: 6 })
   expect Regions.tightest(stretches) fails :backward(Span { start: 7, end: 6 })
 }

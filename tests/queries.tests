@@ -1,6 +1,6 @@
 // Tests of operations that are composed.
-import ../regions { Region, Regions, Span, Stretch }
-import ./helpers { list, matches_of, named, payloads, positions, spans_of }
+import ../regions { Region, Regions, Stretch }
+import ./helpers { Drawn, list, matches_of, named, payloads, places, positions, span, spans_of }
 import ./model { Match }
 
 test "the quotations in which one topic follows the other" {
@@ -52,15 +52,11 @@ test "a query may be very deep" {
 test "positions may be at the ends of Int" {
   (low, high) = (Int.min_value(), Int.max_value())
   edges = list("a", [(high, high), (low, low)])
-  expect spans_of(edges.followed_by(edges)) == [Span { start: low, end: high }]
+  expect spans_of(edges.followed_by(edges)) == [span(low, high)]
 }
 
-type Start = Int where 0 <= it <= 40
-type Length = Int where 0 <= it <= 8
-type Drawn = List<(Start, Length)>
-
 // Every drawn stretch fits in this.
-const text = Span { start: 0, end: 48 }
+const text = span(0, 48)
 
 type Operation =
   | containing
@@ -87,12 +83,12 @@ data Step { operation: Operation, left: u8, right: u8, limit: Limit, count: Coun
 type Steps = List<Step> where it.size <= 10
 
 test "any query agrees with the model, and its evidence is in place" (
-  drawn: [Drawn; 3],
+  drawn: [Drawn<40, 8>; 3],
   steps: Steps,
 ) {
   var given = List<Stretch<Text>>(), results = List<Regions<Text>>(), models = List<List<Match>>()
   for at, spans in drawn {
-    stretches = named("list{at}.", spans.map(((start, length)) => (Int(start), start + length)))
+    stretches = named("list{at}.", places(spans))
     given.extend(stretches)
     results.push(Regions.tightest(stretches))
     models.push(model.tightest(model.marked(stretches)))
@@ -128,19 +124,19 @@ test "any query agrees with the model, and its evidence is in place" (
 }
 
 fn is_in_place(region: Region<Text>) -> Bool {
-  span = region.span()
+  place = region.span()
   (a, b, holds) = match region.evidence {
-    :marked(stretch) => return stretch.span() == span
-    :containing(a, b) => (a, b, a.span() == span and model.contains(span, b.span()))
-    :inside(a, b) => (a, b, a.span() == span and model.contains(b.span(), span))
+    :marked(stretch) => return stretch.span() == place
+    :containing(a, b) => (a, b, a.span() == place and model.contains(place, b.span()))
+    :inside(a, b) => (a, b, a.span() == place and model.contains(b.span(), place))
     :followed_by(a, b) =>
-      (a, b, model.comes_before(a.span(), b.span()) and model.covering(a.span(), b.span()) == span)
-    :both(a, b) => (a, b, model.covering(a.span(), b.span()) == span)
+      (a, b, model.comes_before(a.span(), b.span()) and model.covering(a.span(), b.span()) == place)
+    :both(a, b) => (a, b, model.covering(a.span(), b.span()) == place)
     :at_least(run) => {
       spans = run.regions().map(counted => counted.span())
-      return model.covering_all(spans) == span and run.regions().all(is_in_place)
+      return model.covering_all(spans) == place and run.regions().all(is_in_place)
     }
-    :with_context(matched) => return model.contains(span, matched.span()) and is_in_place(matched)
+    :with_context(matched) => return model.contains(place, matched.span()) and is_in_place(matched)
   }
 
   holds and is_in_place(a) and is_in_place(b)

@@ -1,7 +1,6 @@
 // Compares each operation with the model, evidence and all, on every list or pair of lists that
 // fits in a few positions, and with every small number or text that it takes.
-import ../regions { Span }
-import ./helpers { all_lists, for_each_pair, last_position, matches_of, spans_of }
+import ./helpers { all_lists, for_each_pair, last_position, matches_of, span, spans_of }
 import ./model
 
 // Such lists are counted by the Catalan numbers.
@@ -68,8 +67,8 @@ test "with context agrees with the model, in every text that holds the list" {
   for a in all_lists("a") {
     for start in -2..=last_position {
       for end in start..=last_position + 2 {
-        text = Span { start, end }
-        if spans_of(a).first_where(span => not model.contains(text, span)) is some(stray) {
+        text = span(start, end)
+        if spans_of(a).first_where(place => not model.contains(text, place)) is some(stray) {
           expect a.with_context(context, text) fails :outside_text(given) and given == stray
         } else {
           wanted = model.with_context(matches_of(a), context, text)

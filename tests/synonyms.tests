@@ -1,7 +1,6 @@
 // README.md's advice on asking for either of two names within a distance.
 import ../advice { around_each, either_near, either_then, inside_any }
-import ../regions { Span }
-import ./helpers { list, positions, reasons }
+import ./helpers { list, positions, reasons, span }
 
 test "a shorter name doesn't cost a longer one its match" {
   (phrases, whales) = (list("phrase", [(0, 10)]), list("whale", [(0, 5), (50, 55)]))
@@ -46,7 +45,7 @@ test "a negative distance is refused" {
 }
 
 test "the two names' passages are searched as things that nest" {
-  (text, ships) = (Span { start: 0, end: 100 }, list("ship", [(31, 35), (56, 60), (90, 94)]))
+  (text, ships) = (span(0, 100), list("ship", [(31, 35), (56, 60), (90, 94)]))
   phrase_passages = around_each(list("phrase", [(20, 30)]), 5, text)
   whale_passages = around_each(list("whale", [(20, 25), (50, 55)]), 5, text)
   expect positions(inside_any(ships, [phrase_passages, whale_passages])) == "31..35 56..60"
