@@ -2,4 +2,4 @@
 import ../test/shapes
 
 // A linear walk takes about a hundredth of the limit, which leaves room for a slow machine.
-fn main() -> u8 { shapes.run_all(500_000, 5s) }
+fn main() { shapes.run_all(500_000, 5s) }

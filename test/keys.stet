@@ -1,32 +1,25 @@
 // Keys and compares large matches in the way that README.md recommends, and fails if that's slow.
+// It imports the package by path, since a script that does so by name can't see advice.stet.
 import tasks
 import ../advice { keys_of }
 import ../regions { Regions, Stretch }
+import ./helpers { mentions, within_limits }
 
 // Each check takes a fraction of a second, which leaves room for a slow machine.
 const limits = tasks.Limits { cpu: :total(5s), memory: 1 << 30 }
 
-fn mentions(count: Size) -> Regions<Text> {
-  Regions.of(List.filled_by(count, at => Stretch<Text> {
-    start: 2 * at,
-    end: 2 * at + 1,
-    payload: "",
-  }))
-}
-
 // The query gives `size` matches on `count` mentions. Its result is the same each time that it's
 // built, and different with one mention less.
 fn check<E>(name: Str, count: Size, size: Int, query: fn(Regions<Text>) -> Regions<Text> fails E) {
-  (found, again, fewer) =
-    (query(mentions(count)), query(mentions(count)), query(mentions(count - 1)))
+  found = query(mentions<Text>(count, _ => ""))
+  again = query(mentions<Text>(count, _ => ""))
+  fewer = query(mentions<Text>(count - 1, _ => ""))
   began = Clock.monotonic()
-  is_right = tasks.isolated(limits, () => {
+  is_right = within_limits(name, limits, () => {
     Set.of(keys_of(found)).size == size
       and keys_of(found) == keys_of(again)
       and keys_of(found) != keys_of(fewer)
-  }) catch report {
-    panic("{name} was stopped: {report}")
-  }
+  })
 
   if not is_right { panic("{name} has the wrong keys") }
   Console.print("{name}: {size} keys in {(Clock.monotonic() - began).ms()} ms")

@@ -2,6 +2,7 @@
 // pair would never finish.
 import random
 import regions { Regions, Span, Stretch }
+import ./helpers
 
 const count = 1_000_000
 
@@ -73,12 +74,7 @@ fn main() {
 
 // Copying each match's regions into its evidence would take terabytes.
 fn time_counts() {
-  mentions = Regions.of(List.filled_by(count, at => Stretch {
-    start: 2 * at,
-    end: 2 * at + 1,
-    payload: Int(at),
-  }))
-
+  mentions = helpers.mentions(count, at => at)
   threes = timed("at_least 3", 999_998, () => mentions.at_least(3))
   halves = timed("at_least 500,000", 500_001, () => mentions.at_least(500_000))
   _ = timed("at_least, of those", 250_002, () => halves.at_least(250_000))

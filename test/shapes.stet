@@ -3,6 +3,7 @@
 // matches or when one list runs out. This is the short run, and slow/shapes.stet is the long one.
 import regions { Regions, Span, Stretch }
 import tasks
+import ./helpers { within_limits }
 
 // The stretches begin at `first`, one every `step` positions.
 data Shape { name: Text, first: Int, step: Int, length: Int }
@@ -19,7 +20,7 @@ fn shapes(count: Size) -> List<Shape> {
   ]
 }
 
-type Operation =
+type TwoListOperation =
   | containing
   | not_containing
   | inside
@@ -30,8 +31,8 @@ type Operation =
   | followed_within
   | near_within
 
-// These take one list, and each of the numbers.
-type Measure = at_least | no_longer_than | longer_than | with_context
+// Each of these takes a number too.
+type OneListOperation = at_least | no_longer_than | longer_than | with_context
 
 fn Shape.list(self, count: Size) -> Regions<Int> {
   Regions.of(List.filled_by(count, at => {
@@ -40,7 +41,7 @@ fn Shape.list(self, count: Size) -> Regions<Int> {
   }))
 }
 
-fn Operation.apply(self, a: Regions<Int>, b: Regions<Int>, distance: Int) -> Regions<Int> {
+fn TwoListOperation.apply(self, a: Regions<Int>, b: Regions<Int>, distance: Int) -> Regions<Int> {
   match self {
     :containing => a.containing(b)
     :not_containing => a.not_containing(b)
@@ -54,7 +55,7 @@ fn Operation.apply(self, a: Regions<Int>, b: Regions<Int>, distance: Int) -> Reg
   }
 }
 
-fn Measure.apply(self, a: Regions<Int>, number: Int) -> Regions<Int> {
+fn OneListOperation.apply(self, a: Regions<Int>, number: Int) -> Regions<Int> {
   match self {
     :at_least => a.at_least(number)
     :no_longer_than => a.no_longer_than(number)
@@ -63,32 +64,26 @@ fn Measure.apply(self, a: Regions<Int>, number: Int) -> Regions<Int> {
   }
 }
 
-// Gives each call lists of `count` stretches, and returns the script's exit code.
-pub fn run_all(count: Size, cpu_limit: Duration) -> u8 {
+// Gives each call lists of `count` stretches.
+pub fn run_all(count: Size, cpu_limit: Duration) {
   lists = shapes(count).map(shape => (shape, shape.list(count)))
   limits = tasks.Limits { cpu: :total(cpu_limit) }
   for (left, a) in lists {
     for (right, b) in lists {
-      for operation in Operation.all {
-        _ = tasks.isolated(limits, () => operation.apply(a, b, 5 * count).items.size) catch report {
-          Console.print("{left.name}.{operation.name}({right.name}) was stopped: {report}")
-          return 1
-        }
+      for operation in TwoListOperation.all {
+        call = "{left.name}.{operation.name}({right.name})"
+        _ = within_limits(call, limits, () => operation.apply(a, b, 5 * count).items.size)
       }
     }
 
-    for measure in Measure.all {
+    for operation in OneListOperation.all {
       for number in [1, 3, 1000, count / 2, count, Int.max_value()] {
-        _ = tasks.isolated(limits, () => measure.apply(a, number).items.size) catch report {
-          Console.print("{left.name}.{measure.name}({number}) was stopped: {report}")
-          return 1
-        }
+        call = "{left.name}.{operation.name}({number})"
+        _ = within_limits(call, limits, () => operation.apply(a, number).items.size)
       }
     }
   }
-
-  0
 }
 
 // A linear walk takes about a hundredth of the limit, which leaves room for a slow machine.
-fn main() -> u8 { run_all(100_000, 1s) }
+fn main() { run_all(100_000, 1s) }
