@@ -1,7 +1,14 @@
-// What the timing scripts share. Each of them reports a failure by a panic that says what's wrong.
-// They import the package by name where they can, so that they see only what its users do.
+// What the timing scripts share. They import the package by name where they can, so that they see
+// only what its users do.
 import regions { Regions, Stretch }
 import tasks
+
+// How a script fails. A panic wouldn't do, since a built program leaves the values out of one.
+pub data Failure { reason: Text }
+
+Failure is Shown {
+  fn text(self) -> Text { @reason }
+}
 
 // Mentions at 0..1, 2..3, 4..5 and so on.
 pub fn mentions<T: Owned>(count: Size, payload_at: fn(Int) -> T) -> Regions<T> {
@@ -12,11 +19,13 @@ pub fn mentions<T: Owned>(count: Size, payload_at: fn(Int) -> T) -> Regions<T> {
   }))
 }
 
-// Gives the work's answer, or panics if it fails or exceeds the limits.
+// Gives the work's answer, or a Failure if it's refused or exceeds the limits.
 pub fn within_limits<T: Plain>(
   name: Str,
   limits: tasks.Limits,
   work: fn() -> T fails regions.BadNumber | regions.BadContext,
 ) -> T {
-  tasks.isolated(limits, () => work()) catch report { panic("{name} was stopped: {report}") }
+  tasks.isolated(limits, () => work()) catch report {
+    fail Failure { reason: "{name} was stopped: {report}" }
+  }
 }

@@ -3,7 +3,7 @@
 import tasks
 import ../advice { keys_of }
 import ../regions { Regions, Stretch }
-import ./helpers { mentions, within_limits }
+import ./helpers { Failure, mentions, within_limits }
 
 // Each check takes a fraction of a second, which leaves room for a slow machine.
 const limits = tasks.Limits { cpu: :total(5s), memory: 1 << 30 }
@@ -21,7 +21,7 @@ fn check<E>(name: Str, count: Size, size: Int, query: fn(Regions<Text>) -> Regio
       and keys_of(found) != keys_of(fewer)
   })
 
-  if not is_right { panic("{name} has the wrong keys") }
+  if not is_right { fail Failure { reason: "{name} has the wrong keys" } }
   Console.print("{name}: {size} keys in {(Clock.monotonic() - began).ms()} ms")
 }
 

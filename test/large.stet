@@ -2,7 +2,7 @@
 // pair would never finish.
 import random
 import regions { Regions, Span, Stretch }
-import ./helpers
+import ./helpers { Failure }
 
 const count = 1_000_000
 
@@ -27,7 +27,10 @@ fn timed(
   began = Clock.monotonic()
   found = operation()
   Console.print("{name}: {found.items.size} regions in {(Clock.monotonic() - began).ms()} ms")
-  if found.items.size != wanted_size { panic("{name} should give {wanted_size} regions") }
+  if found.items.size != wanted_size {
+    fail Failure { reason: "{name} should give {wanted_size} regions" }
+  }
+
   found
 }
 
@@ -82,9 +85,11 @@ fn time_counts() {
 
   first = halves.items[0]
   if first.start != 0 or first.end != 999_999 or first.stretches().size != 500_000 {
-    panic("the first match should be 0..999999, with 500,000 stretches")
+    fail Failure { reason: "the first match should be 0..999999, with 500,000 stretches" }
   }
 
   // This would never finish if comparing a match read the whole list that it came from.
-  if threes != mentions.at_least(3) { panic("the same query should give an equal list") }
+  if threes != mentions.at_least(3) {
+    fail Failure { reason: "the same query should give an equal list" }
+  }
 }
