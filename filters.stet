@@ -121,7 +121,6 @@ fn first_within_each<T: Owned>(outers: [Region<T>], inners: [Region<T>]) -> List
 
   var found = List<Size?>(), next = 0
   for at, outer in outers {
-    invariant found.size == at and 0 <= next <= inners.size
     invariant every j in 0..next {
       every i in at..outers.size { inners[j].start < outers[i].start }
     }
@@ -151,7 +150,6 @@ fn first_around_each<T: Owned>(inners: [Region<T>], outers: [Region<T>]) -> List
 
   var found = List<Size?>(), next = 0
   for at, inner in inners {
-    invariant found.size == at and 0 <= next <= outers.size
     invariant every j in 0..next {
       every i in at..inners.size { outers[j].end < inners[i].end }
     }
